@@ -1,0 +1,15 @@
+# Notes
+
+## Open questions about the spec
+- **Does a frame's length count the command and the address?** The spec puts them in the frame, and also says that a frame is as long as its fields. Here they come on top: one command byte, the address, and then the sum of the field widths rounded up to whole bytes.
+- **How wide is an address?** The spec doesn't say, so it's given as bytes, as many as the chip takes.
+- **Where does the padding go?** Here it follows the last field, in the low bits of the last byte. For a chip that wants it first, begin the record with a reserved field.
+- **How does a value outside its range get into a batch?** A record can't hold one, since its own range rule forbids it. So a write can also be made from names and plain numbers, and those are what a batch refuses.
+
+## Rules that must always hold
+1. Unpacking a frame that was built from a record gives me that record.
+2. The chip gets the command, the address, and then my fields in declared order, most significant bit first.
+3. After its command and address, a frame is as long as the sum of the field widths, rounded up to whole bytes, and its padding bits are zero.
+4. If any value in my batch is outside its field's range, no frame is built, and every offending field is named with its value.
+5. A type with a numeric field that lacks a width is refused. A width is never guessed.
+6. A reply never gives me a record that breaks its type's rules, and never crashes my program.
