@@ -1,0 +1,54 @@
+// A register's field: its range, and the number of bits that this takes in a frame.
+
+pub type Width = Int where 1 <= it <= 128
+
+pub type Field {
+  pub readonly name: Text,
+  pub readonly low: i128,
+  pub readonly high: i128,
+  pub readonly width: Width,
+}
+  claim fits(@low, @width, @low < 0) and fits(@high, @width, @low < 0)
+
+// Whether a number can be written in this many bits, in two's complement if it's signed.
+pub spec fn fits(number: Int, width: Int, is_signed: Bool) -> Bool {
+  if width < 1 { return false }
+  if is_signed {
+    -(1 << (width - 1)) <= number < 1 << (width - 1)
+  } else {
+    0 <= number < 1 << width
+  }
+}
+
+// Makes a field of the fewest bits that hold every number from low to high.
+pub fn Field.new(name: Str, low: i128, high: i128) -> Field {
+  require low <= high
+
+  claim result.name == name and result.low == low and result.high == high
+  claim not (fits(low, result.width - 1, low < 0) and fits(high, result.width - 1, low < 0))
+
+  // A signed field has a sign bit, and -n needs as many more bits as n - 1 does.
+  width = if low < 0 { 1 + bit_count(max(-(low + 1), high)) } else { max(bit_count(high), 1) }
+  Field { name, low, high, width }
+}
+
+// The number of binary digits, without leading zeros.
+fn bit_count(number: i128) -> Int {
+  require number >= 0
+
+  claim 0 <= result <= 127 and number < 1 << result
+  claim result == 0 or number >= 1 << (result - 1)
+
+  var count = 0
+  while count < 127 and number >= i128(1) << count {
+    invariant 0 <= count <= 127 and (count == 0 or number >= 1 << (count - 1))
+
+    count += 1
+  }
+
+  count
+}
+
+pub fn Field.is_signed(self) -> Bool { @low < 0 }
+
+pub fn Field.allows(self, value: i128) -> Bool { @low <= value <= @high }
