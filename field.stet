@@ -9,6 +9,8 @@ pub type Field {
   pub readonly width: Width,
 }
   claim fits(@low, @width, @low < 0) and fits(@high, @width, @low < 0)
+  // Whatever a field's bits spell fits an i128.
+  claim @low < 0 or @width < 128
 
 // Whether a number can be written in this many bits, in two's complement if it's signed.
 pub spec fn fits(number: Int, width: Int, is_signed: Bool) -> Bool {
@@ -49,6 +51,14 @@ fn bit_count(number: i128) -> Int {
   count
 }
 
-pub fn Field.is_signed(self) -> Bool { @low < 0 }
+pub fn Field.is_signed(self) -> Bool {
+  claim result == (@low < 0)
 
-pub fn Field.allows(self, value: i128) -> Bool { @low <= value <= @high }
+  @low < 0
+}
+
+pub fn Field.allows(self, value: i128) -> Bool {
+  claim result == (@low <= value <= @high)
+
+  @low <= value <= @high
+}
