@@ -13,3 +13,9 @@
 4. If any value in my batch is outside its field's range, no frame is built, and every offending field is named with its value.
 5. A type with a numeric field that lacks a width is refused. A width is never guessed.
 6. A reply never gives me a record that breaks its type's rules, and never crashes my program.
+
+## Other rules
+- Where several range rules apply to a field, its range is what they all allow, and its width comes from that.
+- A range of a single value, such as `it == 0`, takes at least one bit.
+- `Size` has no width by itself, like `Int`, though it has a limit of 2^56.
+- A tuple can be a register, and its fields are named by their positions.

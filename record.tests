@@ -1,0 +1,74 @@
+fn summary<R: Record>() -> Text {
+  fields_of<R>.map(field => "{field.name} {field.low}..={field.high} in {field.width}").join(", ")
+}
+
+fn refusal<R: Record>() -> Text {
+  _ = R.read_fields() catch e { return e.message }
+  "accepted"
+}
+
+type Mode = Int where 0 <= it <= 7
+type Gain = u8 where it < 1 << 5
+
+data Control { mode: Mode, gain: Gain, enable: Bool }
+expect summary<Control>() == "mode 0..=7 in 3, gain 0..=31 in 5, enable 0..=1 in 1"
+expect summary<(Mode, Bool)>() == "0 0..=7 in 3, 1 0..=1 in 1"
+
+data RulesOnRecord { trim: Int, rate: u16 } where -8 <= trim < 8, rate > 0, rate <= 1000
+expect summary<RulesOnRecord>() == "trim -8..=7 in 4, rate 1..=1000 in 10"
+
+// Where several ranges apply, the field's range is what they all allow.
+type SlowMode = Mode where it < 4
+type Channel = distinct Mode
+type Count = Size where it <= 15
+
+data Narrowed { slow: SlowMode, channel: Channel, gain: Gain, count: Count } where gain >= 2
+
+expect summary<Narrowed>()
+  == "slow 0..=3 in 2, channel 0..=7 in 3, gain 2..=31 in 5, count 0..=15 in 4"
+
+data Sized { a: u8, b: u16, c: u32, d: u64, e: i8, f: i16, g: i32 }
+expect fields_of<Sized>.map(field => field.width) == [8, 16, 32, 64, 8, 16, 32]
+
+type Serial = u64 where it < 0xffff_ffff_ffff_ffff
+type Wide = i128 where -(1 << 71) <= it < 1 << 71
+
+data BeyondInt { serial: Serial, wide: Wide }
+expect fields_of<BeyondInt>.map(field => field.high) == [0xffff_ffff_ffff_fffe, (1 << 71) - 1]
+expect fields_of<BeyondInt>.map(field => field.width) == [64, 72]
+
+type Divider = Int where 0 <= it <= 7, it != 3
+
+data OtherRules { divider: Divider, gain: Gain, enable: Bool } where enable or gain == 0
+expect fields_of<OtherRules>.map(field => field.width) == [3, 5, 1]
+
+data NoRange { mode: Mode, gain: Int }
+data NoHigh { gain: Int } where gain >= 0
+data NoLow { gain: Int } where gain <= 31
+data AnySize { gain: Size }
+data AnyWide { gain: i128 }
+
+test "a number without both limits is refused" {
+  expect refusal<NoRange>()
+    == "NoRange.gain has no bit width. Give it a range with both ends, in a condition of its own, as in `0 <= gain <= 7`."
+  expect refusal<NoHigh>().starts_with("NoHigh.gain has no bit width.")
+  expect refusal<NoLow>().starts_with("NoLow.gain has no bit width.")
+  expect refusal<AnySize>().starts_with("AnySize.gain has no bit width.")
+  expect refusal<AnyWide>().starts_with("AnyWide.gain has no bit width.")
+}
+
+type ByPattern = u8 where it is 0..=7
+
+data Joined { mode: u8, gain: u8 } where mode <= 7 and gain <= 31
+data Patterned { mode: ByPattern }
+
+test "a range that can't be read isn't taken for a whole byte" {
+  expect refusal<Joined>().starts_with(
+    "Joined.mode has no bit width, since `mode <= 7 and gain <= 31` isn't a plain range."
+  )
+  expect refusal<Patterned>()
+    .starts_with("Patterned.mode has no bit width, since `it is 0..=7` isn't a plain range.")
+}
+
+data Impossible { mode: Mode } where mode > 7
+expect refusal<Impossible>() == "Impossible.mode has no bit width, since no value is in its range."
