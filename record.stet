@@ -1,4 +1,4 @@
-// Reads the fields of any record type, in declared order.
+// Reads the fields of any record type, and their values, in declared order.
 
 import type_parts { Refused }
 import ./field { Field }
@@ -9,6 +9,7 @@ pub trait Record: Owned reads, builds {
   else "A register has to be a record whose fields are Bools, or integers with ranges."
 
   internal read_fields() -> List<Field> fails Refused uses nothing
+  internal to_numbers(self) -> List<i128> uses nothing
 }
 
 every record of Scalar is Record {
@@ -24,6 +25,12 @@ every record of Scalar is Record {
     }
 
     fields
+  }
+
+  fn to_numbers(self) -> List<i128> {
+    var numbers = List<i128>()
+    for part in Self { numbers.push(self[part].to_number()) }
+    numbers
   }
 }
 

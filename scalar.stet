@@ -6,6 +6,7 @@ pub trait Scalar: Owned reads, builds {
   else "A register's field has to be a Bool, or an integer with a range, as in `Int where 0 <= it <= 7`."
 
   internal limits() -> Limits uses nothing
+  internal to_number(self) -> i128 uses nothing
 }
 
 // What's known of a field's range.
@@ -81,47 +82,60 @@ fn signed(most: i32) -> Limits { Limits { sized: (-i128(most) - 1, i128(most)) }
 
 Bool is Scalar {
   fn limits() -> Limits { Limits { low: 0, high: 1 } }
+  fn to_number(self) -> i128 {
+    if self { 1 } else { 0 }
+  }
 }
 
 // Int, Size and i128 are what's written for "a number", so they give no width by themselves.
 Int is Scalar {
   fn limits() -> Limits { Limits {} }
+  fn to_number(self) -> i128 { self }
 }
 
 Size is Scalar {
   fn limits() -> Limits { Limits { low: 0 } }
+  fn to_number(self) -> i128 { self }
 }
 
 i128 is Scalar {
   fn limits() -> Limits { Limits {} }
+  fn to_number(self) -> i128 { self }
 }
 
 u8 is Scalar {
   fn limits() -> Limits { unsigned(u8.max_value()) }
+  fn to_number(self) -> i128 { self }
 }
 
 u16 is Scalar {
   fn limits() -> Limits { unsigned(u16.max_value()) }
+  fn to_number(self) -> i128 { self }
 }
 
 u32 is Scalar {
   fn limits() -> Limits { unsigned(u32.max_value()) }
+  fn to_number(self) -> i128 { self }
 }
 
 u64 is Scalar {
   fn limits() -> Limits { unsigned(u64.max_value()) }
+  fn to_number(self) -> i128 { self }
 }
 
 i8 is Scalar {
   fn limits() -> Limits { signed(i8.max_value()) }
+  fn to_number(self) -> i128 { self }
 }
 
 i16 is Scalar {
   fn limits() -> Limits { signed(i16.max_value()) }
+  fn to_number(self) -> i128 { self }
 }
 
 i32 is Scalar {
   fn limits() -> Limits { signed(i32.max_value()) }
+  fn to_number(self) -> i128 { self }
 }
 
 // A refined or distinct type has the limits of the type beneath it, and its own rules as well.
@@ -130,5 +144,10 @@ every wrapper of Scalar is Scalar {
     var beneath = Limits {}
     for _part<F> in Self { beneath = F.limits() }
     beneath.with_rules(Self.facts.rules, "")
+  }
+
+  fn to_number(self) -> i128 {
+    for part in Self { return self[part].to_number() }
+    panic("a wrapper has a part")
   }
 }
