@@ -19,3 +19,4 @@
 - A range of a single value, such as `it == 0`, takes at least one bit.
 - `Size` has no width by itself, like `Int`, though it has a limit of 2^56.
 - A tuple can be a register, and its fields are named by their positions.
+- A reply whose values are bad names its out-of-range fields first. The record's own rules are only tried once every field is fine, and only the first that's broken is named.

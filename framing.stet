@@ -28,9 +28,34 @@ pub fn assemble(command: u8, address: [u8], fields: [Field], values: [i128]) -> 
   claim is_frame_of(result, command, address, fields, values)
 
   body = packing.pack(fields, values)
-  var frame: List<u8> = [command]
-  frame.extend(address)
-  frame.extend(body)
+  frame = with_header(command, address, body)
   prove frame[1 + address.size..] == body
   frame
+}
+
+// A frame whose fields are all zero bits, whether or not their ranges have a 0.
+pub fn blank(command: u8, address: [u8], fields: [Field]) -> List<u8> {
+  with_header(command, address, List.filled(packing.packed_size(fields), u8(0)))
+}
+
+fn with_header(command: u8, address: [u8], body: [u8]) -> List<u8> {
+  concat([[command], address, body])
+}
+
+pub fn frame_size(address: [u8], fields: [Field]) -> Int {
+  claim result == 1 + address.size + (bits_in(fields) + 7) / 8
+
+  1 + address.size + packing.packed_size(fields)
+}
+
+// Returns the values in a frame or a reply, or none if it isn't the size of one.
+pub fn values_in(frame: [u8], address: [u8], fields: [Field]) -> List<i128>? {
+  claim (result is none) == (frame.size != 1 + address.size + (bits_in(fields) + 7) / 8)
+  claim if result is some(values) {
+    values.size == fields.size
+      and every i in 0..fields.size { values[i] == value_at(frame[1 + address.size..], fields, i) }
+  }
+
+  if frame.size != frame_size(address, fields) { return none }
+  packing.unpack(fields, frame[1 + address.size..])
 }

@@ -2,6 +2,7 @@
 
 import type_parts { Refused }
 import ./field { Field }
+import ./problem { Problem }
 import ./scalar { NoWidth, Scalar }
 
 // A record whose fields can be packed into a frame.
@@ -10,6 +11,12 @@ pub trait Record: Owned reads, builds {
 
   internal read_fields() -> List<Field> fails Refused uses nothing
   internal to_numbers(self) -> List<i128> uses nothing
+
+  // Whether the type of the field at this index has this value.
+  internal accepts(index: Int, number: i128) -> Bool uses nothing
+
+  // Each number has to be one that its field accepts.
+  internal from_numbers(numbers: [i128]) -> Self fails Problem uses nothing
 }
 
 every record of Scalar is Record {
@@ -32,10 +39,35 @@ every record of Scalar is Record {
     for part in Self { numbers.push(self[part].to_number()) }
     numbers
   }
+
+  fn accepts(index: Int, number: i128) -> Bool {
+    for part<F> in Self {
+      if part.index == index { return F.from_number(number) is not none }
+    }
+
+    panic("the index is a field's")
+  }
+
+  fn from_numbers(numbers: [i128]) -> Self fails Problem {
+    Self { for part<F> => accepted<F>(numbers, part.index) } catch unmet {
+      rule = Self.facts.rules.get(unmet.rule) else panic("a rule that's unmet is listed")
+      fail Problem.broken_rule(rule.source)
+    }
+  }
 }
 
 // This is worked out when a program is built, so a type that's refused stops the build.
 pub const fields_of<R: Record>: [Field] = R.read_fields()
+
+// Whether a value is in its field's range, and yet isn't one of its type's.
+pub fn is_forbidden<R: Record>(index: Int, field: Field, value: i128) -> Bool {
+  field.allows(value) and not R.accepts(index, value)
+}
+
+fn accepted<F: Scalar>(numbers: [i128], index: Int) -> F {
+  number = numbers.get(index) else panic("there's a number for each field")
+  F.from_number(number) else panic("the field accepts its number")
+}
 
 fn explain(record: Str, field: Str, reason: NoWidth) -> Text {
   advice = "Give it a range with both ends, in a condition of its own, as in `0 <= {field} <= 7`."

@@ -7,6 +7,7 @@ pub trait Scalar: Owned reads, builds {
 
   internal limits() -> Limits uses nothing
   internal to_number(self) -> i128 uses nothing
+  internal from_number(number: i128) -> Self? uses nothing
 }
 
 // What's known of a field's range.
@@ -82,8 +83,13 @@ fn signed(most: i32) -> Limits { Limits { sized: (-i128(most) - 1, i128(most)) }
 
 Bool is Scalar {
   fn limits() -> Limits { Limits { low: 0, high: 1 } }
+
   fn to_number(self) -> i128 {
     if self { 1 } else { 0 }
+  }
+
+  fn from_number(number: i128) -> Bool? {
+    if 0 <= number <= 1 { number == 1 } else { none }
   }
 }
 
@@ -91,51 +97,61 @@ Bool is Scalar {
 Int is Scalar {
   fn limits() -> Limits { Limits {} }
   fn to_number(self) -> i128 { self }
+  fn from_number(number: i128) -> Int? { Int.of(number) }
 }
 
 Size is Scalar {
   fn limits() -> Limits { Limits { low: 0 } }
   fn to_number(self) -> i128 { self }
+  fn from_number(number: i128) -> Size? { Size.of(number) }
 }
 
 i128 is Scalar {
   fn limits() -> Limits { Limits {} }
   fn to_number(self) -> i128 { self }
+  fn from_number(number: i128) -> i128? { number }
 }
 
 u8 is Scalar {
   fn limits() -> Limits { unsigned(u8.max_value()) }
   fn to_number(self) -> i128 { self }
+  fn from_number(number: i128) -> u8? { u8.of(number) }
 }
 
 u16 is Scalar {
   fn limits() -> Limits { unsigned(u16.max_value()) }
   fn to_number(self) -> i128 { self }
+  fn from_number(number: i128) -> u16? { u16.of(number) }
 }
 
 u32 is Scalar {
   fn limits() -> Limits { unsigned(u32.max_value()) }
   fn to_number(self) -> i128 { self }
+  fn from_number(number: i128) -> u32? { u32.of(number) }
 }
 
 u64 is Scalar {
   fn limits() -> Limits { unsigned(u64.max_value()) }
   fn to_number(self) -> i128 { self }
+  fn from_number(number: i128) -> u64? { u64.of(number) }
 }
 
 i8 is Scalar {
   fn limits() -> Limits { signed(i8.max_value()) }
   fn to_number(self) -> i128 { self }
+  fn from_number(number: i128) -> i8? { i8.of(number) }
 }
 
 i16 is Scalar {
   fn limits() -> Limits { signed(i16.max_value()) }
   fn to_number(self) -> i128 { self }
+  fn from_number(number: i128) -> i16? { i16.of(number) }
 }
 
 i32 is Scalar {
   fn limits() -> Limits { signed(i32.max_value()) }
   fn to_number(self) -> i128 { self }
+  fn from_number(number: i128) -> i32? { i32.of(number) }
 }
 
 // A refined or distinct type has the limits of the type beneath it, and its own rules as well.
@@ -149,5 +165,9 @@ every wrapper of Scalar is Scalar {
   fn to_number(self) -> i128 {
     for part in Self { return self[part].to_number() }
     panic("a wrapper has a part")
+  }
+
+  fn from_number(number: i128) -> Self? {
+    Self { for _part<F> => try F.from_number(number) } catch _ { none }
   }
 }

@@ -32,3 +32,9 @@ pub data Sample {
 }
 
 pub const every_kind = Register<Sample> { address: [] }
+
+// It has rules that aren't ranges, on a field's type and on the record.
+pub type Divider = Int where 0 <= it <= 5, it != 3
+pub data Window { divider: Divider, low: Mode, high: Mode } where low <= high
+
+pub const window = Register<Window> { address: [0x31] }

@@ -1,0 +1,40 @@
+// What can be wrong with the values for a register.
+
+import ./field { Field }
+
+pub type Problem =
+  | out_of_range(field: Text, value: i128, low: i128, high: i128)
+  // The value is in range, but another rule of the field's type forbids it.
+  | forbidden(field: Text, value: i128)
+  // Each field is fine by itself, but the record breaks the rule with this source.
+  | broken_rule(Text)
+
+Problem is Shown {
+  fn text(self) -> Text {
+    match self {
+      :out_of_range(field, value, low, high) => "{field} = {value} is outside {low}..={high}"
+      :forbidden(field, value) => "{field} = {value} is forbidden by its type"
+      :broken_rule(rule) => "the fields break the rule `{rule}`"
+    }
+  }
+}
+
+// Names each field whose value is outside its range, in order.
+pub fn range_problems(fields: [Field], values: [i128]) -> List<Problem> {
+  require values.size == fields.size
+
+  claim result.is_empty() == every i, field in fields { field.low <= values[i] <= field.high }
+  claim every i, field in fields {
+    field.low <= values[i] <= field.high
+      or result.has(:out_of_range(field.name, values[i], field.low, field.high))
+  }
+
+  var problems = List<Problem>()
+  for i, field in fields {
+    if not field.allows(values[i]) {
+      problems.push(:out_of_range(field.name, values[i], field.low, field.high))
+    }
+  }
+
+  problems
+}

@@ -1,0 +1,72 @@
+import register_frames { BadReply, Register }
+import ./board { Control, Sample, Trim, Window, control, every_kind, trim, window, write }
+
+test "unpacking a frame returns its record" (a: Control, b: Trim, c: Sample, d: Window) {
+  expect control.unpack(control.frame(write, a)) == a
+  expect trim.unpack(trim.frame(write, b)) == b
+  expect every_kind.unpack(every_kind.frame(write, c)) == c
+  expect window.unpack(window.frame(write, d)) == d
+}
+
+test "a read request is as long as its reply" {
+  expect control.read_request(0x03) == [0x03, 0x20, 0, 0]
+  expect trim.read_request(0x03) == [0x03, 0x01, 0xa4, 0, 0]
+}
+
+test "a reply's first bytes and its padding are ignored" {
+  expect control.unpack([0xff, 0xff, 0b101_10001, 0b0_1111111])
+    == Control { mode: 5, gain: 17, enable: false }
+}
+
+test "a reply of the wrong size is refused" {
+  expect control.unpack([]) fails :wrong_size(4, 0)
+  expect control.unpack([0, 0, 0]) fails :wrong_size(4, 3)
+  expect control.unpack([0, 0, 0, 0, 0]) fails :wrong_size(4, 5)
+}
+
+fn complaint<R: register_frames.Record>(register: Register<R>, reply: [u8]) -> Text {
+  _ = register.unpack(reply) catch e { return "{e}" }
+  "accepted"
+}
+
+test "a reply that breaks its type's rules is refused, with the reason" {
+  // These are what a bus reads when no chip answers.
+  expect complaint(trim, [0xff; 5]) == "in the reply, rate = 1023 is outside 1..=1000"
+  expect complaint(trim, [0; 5]) == "in the reply, rate = 0 is outside 1..=1000"
+
+  expect complaint(window, [0, 0, 0b011_000_00, 0])
+    == "in the reply, divider = 3 is forbidden by its type"
+  expect complaint(window, [0, 0, 0b000_010_00, 0b1_0000000])
+    == "in the reply, the fields break the rule `low <= high`"
+  expect complaint(window, [0]) == "the reply has 1 byte, not 4"
+}
+
+data Digits { tens: Int, ones: Int } where 0 <= tens <= 9, 0 <= ones <= 9
+
+test "every offending field of a reply is named" {
+  expect complaint(Register<Digits> { address: [] }, [0, 0xaf])
+    == "in the reply, tens = 10 is outside 0..=9; ones = 15 is outside 0..=9"
+}
+
+test "every possible reply is either read exactly or refused" {
+  for bits in 0..1 << 9 {
+    (divider, low, high) = (bits >> 6, (bits >> 3) & 7, bits & 7)
+    reply: List<u8> = [0, 0, u8(bits >> 1), u8((bits & 1) << 7)]
+    if divider <= 5 and divider != 3 and low <= high {
+      expect window.unpack(reply) == Window { divider, low, high }
+    } else {
+      expect window.unpack(reply) fails :bad_values(_)
+    }
+  }
+}
+
+// Its fields are private to this module, so it lends them.
+pub type Locked { key: u8, is_open: Bool }
+
+pub Locked is register_frames.Record { may read, build }
+
+test "a record with private fields can be a register" {
+  locked = Register<Locked> { address: [1] }
+  expect locked.frame(write, Locked { key: 0xa5, is_open: true }) == [write, 1, 0xa5, 0x80]
+  expect locked.unpack([0, 0, 0xa5, 0x80]) == Locked { key: 0xa5, is_open: true }
+}
