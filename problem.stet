@@ -8,6 +8,10 @@ pub type Problem =
   | forbidden(field: Text, value: i128)
   // Each field is fine by itself, but the record breaks the rule with this source.
   | broken_rule(Text)
+  // These three are about the names of values that weren't given as a record.
+  | missing_field(Text)
+  | repeated_field(Text)
+  | unknown_field(Text)
 
 Problem is Shown {
   fn text(self) -> Text {
@@ -15,6 +19,9 @@ Problem is Shown {
       :out_of_range(field, value, low, high) => "{field} = {value} is outside {low}..={high}"
       :forbidden(field, value) => "{field} = {value} is forbidden by its type"
       :broken_rule(rule) => "the fields break the rule `{rule}`"
+      :missing_field(field) => "{field} has no value"
+      :repeated_field(field) => "{field} has more than one value"
+      :unknown_field(field) => "there's no field named {field}"
     }
   }
 }

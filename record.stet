@@ -9,6 +9,7 @@ import ./scalar { NoWidth, Scalar }
 pub trait Record: Owned reads, builds {
   else "A register has to be a record whose fields are Bools, or integers with ranges."
 
+  internal type_name() -> Text uses nothing
   internal read_fields() -> List<Field> fails Refused uses nothing
   internal to_numbers(self) -> List<i128> uses nothing
 
@@ -20,6 +21,8 @@ pub trait Record: Owned reads, builds {
 }
 
 every record of Scalar is Record {
+  fn type_name() -> Text { Self.facts.name }
+
   fn read_fields() -> List<Field> fails Refused {
     var fields = List<Field>()
     for part<F> in Self {

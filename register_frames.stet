@@ -8,6 +8,8 @@ pub module
 must be proved
 must only panic explicitly
 
+import ./batch
+import ./field { Field }
 import ./framing
 import ./problem { range_problems }
 import ./record { fields_of, is_forbidden }
@@ -17,6 +19,9 @@ import ./record { fields_of, is_forbidden }
 pub trait Record = record.Record
 
 pub type Problem = problem.Problem
+pub type Write = batch.Write
+pub type BadBatch = batch.BadBatch
+pub type WriteProblem = batch.WriteProblem
 
 // A chip's register, whose contents are an R. The address is sent as it's given here, and may have
 // any number of bytes.
@@ -32,6 +37,50 @@ pub fn Register.frame(self, command: u8, contents: R) -> List<u8> {
 
   framing.assemble(command, @address, fields, values)
 }
+
+// Describes a write of this record, for `build`.
+pub fn Register.write(self, command: u8, contents: R) -> Write {
+  fields = fields_of<R>
+  values = contents.to_numbers()
+  if values.size != fields.size { panic("a record has a value for each field") }
+  Write { register: R.type_name(), command, address: @address, fields, values, flaws: [] }
+}
+
+// Describes a write of numbers that haven't been checked, such as those from a file or a sweep.
+// Each field needs one, by name and in any order, and a Bool's is 0 or 1. It's `build` that reports
+// what's wrong with them.
+pub fn Register.write_values(self, command: u8, named: [(Str, i128)]) -> Write {
+  var fields = List<Field>(), values = List<i128>(), flaws = List<Problem>()
+  for index, field in fields_of<R> {
+    invariant values.size == fields.size
+
+    given = named.filter(((name, _)) => name == field.name)
+    if given.is_empty() { flaws.push(:missing_field(field.name)) }
+    if given.size > 1 { flaws.push(:repeated_field(field.name)) }
+    for (_, value) in given {
+      invariant values.size == fields.size
+
+      if is_forbidden<R>(index, field, value) { flaws.push(:forbidden(field.name, value)) }
+      fields.push(field)
+      values.push(value)
+    }
+  }
+
+  // The rules that relate fields can only be tried on a whole record of good values.
+  if flaws.is_empty() and range_problems(fields, values).is_empty() {
+    _ = R.from_numbers(values) catch broken { flaws.push(broken) }
+  }
+
+  for (name, _) in named {
+    if not fields_of<R>.any(field => field.name == name) { flaws.push(:unknown_field(name)) }
+  }
+
+  Write { register: R.type_name(), command, address: @address, fields, values, flaws }
+}
+
+// Builds a frame for each write, in order. If any write has a problem, it builds none, and fails
+// with the problems of them all.
+pub fn build(writes: [Write]) -> List<List<u8>> fails BadBatch { batch.build(writes) }
 
 // Builds the frame that asks for the register's contents. Its fields are all zero bits, which keep
 // the clock running while the chip answers.

@@ -1,0 +1,82 @@
+// Checks a batch of writes as a whole, and only then builds its frames.
+
+import ./field { Field }
+import ./framing { is_frame_of }
+import ./problem { Problem, range_problems }
+
+// A write to a register of any type, whose values may be out of range.
+pub type Write {
+  internal register: Text,
+  internal command: u8,
+  internal address: List<u8>,
+  internal fields: List<Field>,
+  internal values: List<i128>,
+
+  // These are its problems other than ranges, which took the record's type to find.
+  internal flaws: List<Problem>,
+} where values.size == fields.size
+
+// A problem with the write at this index of a batch. `register` is the name of its record type.
+pub data WriteProblem { index: Int, register: Text, problem: Problem }
+
+pub data BadBatch { problems: List<WriteProblem> }
+
+BadBatch is Shown {
+  fn text(self) -> Text {
+    @problems.map(each => "write {each.index} ({each.register}): {each.problem}").join("; ")
+  }
+}
+
+pub spec fn is_in_range(write: Write, i: Int) -> Bool {
+  require 0 <= i < write.fields.size
+
+  write.fields[i].low <= write.values[i] <= write.fields[i].high
+}
+
+pub spec fn is_sound(write: Write) -> Bool {
+  write.flaws.is_empty() and every i in 0..write.fields.size { is_in_range(write, i) }
+}
+
+// Whether each field that's out of range, in the write at this index, is named with its value.
+pub spec fn names_offenders(problems: [WriteProblem], index: Int, write: Write) -> Bool {
+  every i, field in write.fields {
+    is_in_range(write, i) or problems.has(WriteProblem {
+      index,
+      register: write.register,
+      problem: :out_of_range(field.name, write.values[i], field.low, field.high),
+    })
+  }
+}
+
+pub fn build(writes: [Write]) -> List<List<u8>> fails BadBatch {
+  claim succeeds == every write in writes { is_sound(write) }
+  claim if fails bad {
+    every index, write in writes { names_offenders(bad.problems, index, write) }
+  }
+
+  claim if succeeds {
+    result.size == writes.size and every index, write in writes {
+      is_frame_of(result[index], write.command, write.address, write.fields, write.values)
+    }
+  }
+
+  problems = problems_in(writes)
+  if not problems.is_empty() { fail BadBatch { problems } }
+  writes.map(write => framing.assemble(write.command, write.address, write.fields, write.values))
+}
+
+fn problems_in(writes: [Write]) -> List<WriteProblem> {
+  claim result.is_empty() == every write in writes { is_sound(write) }
+  claim every index, write in writes { names_offenders(result, index, write) }
+
+  var found = List<WriteProblem>()
+  for index, write in writes {
+    invariant found.is_empty() == every done in writes[..index] { is_sound(done) }
+    invariant every done in 0..index { names_offenders(found, done, writes[done]) }
+
+    problems = range_problems(write.fields, write.values) + write.flaws
+    found.append(problems.map(problem => WriteProblem { index, register: write.register, problem }))
+  }
+
+  found
+}

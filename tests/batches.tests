@@ -1,0 +1,100 @@
+import register_frames { BadBatch, Write, WriteProblem, build }
+import ./board { Control, Sample, Trim, control, every_kind, trim, window, write }
+
+fn complaint(writes: [Write]) -> Text {
+  _ = build(writes) catch e { return "{e}" }
+  "accepted"
+}
+
+test "a batch of different registers gives their frames in order" {
+  frames = build([
+    control.write(write, Control { mode: 5, gain: 17, enable: true }),
+    trim.write_values(0x82, [("rate", 1000), ("offset", -3)]),
+  ])
+
+  expect frames == [[0x02, 0x20, 0xb1, 0x80], [0x82, 0x01, 0xa4, 0xdf, 0xa0]]
+  expect build([]).is_empty()
+}
+
+test "a record has the same frame in a batch as by itself" (command: u8, sample: Sample) {
+  expect build([every_kind.write(command, sample)]) == [every_kind.frame(command, sample)]
+}
+
+test "every offending field in a batch is named with its value" {
+  expect complaint([
+    control.write_values(write, [("mode", 8), ("gain", 31), ("enable", 2)]),
+    trim.write(write, Trim { offset: 0, rate: 1 }),
+    trim.write_values(write, [("offset", -9), ("rate", 1001)]),
+  ])
+    == [
+      "write 0 (Control): mode = 8 is outside 0..=7",
+      "write 0 (Control): enable = 2 is outside 0..=1",
+      "write 2 (Trim): offset = -9 is outside -8..=7",
+      "write 2 (Trim): rate = 1001 is outside 1..=1000",
+    ].join("; ")
+}
+
+test "a value whose low bits would fit is still refused" {
+  gain = each(i128(32), -32, 1 << 64, i128.min_value(), i128.max_value())
+  expect complaint([control.write_values(write, [("mode", 0), ("gain", gain), ("enable", 0)])])
+    == "write 0 (Control): gain = {gain} is outside 0..=31"
+}
+
+test "a mistake in the names doesn't hide a value that's out of range" {
+  expect complaint([control.write_values(write, [("gain", 1), ("gain", 40), ("mood", 1)])])
+    == [
+      "write 0 (Control): gain = 40 is outside 0..=31",
+      "write 0 (Control): mode has no value",
+      "write 0 (Control): gain has more than one value",
+      "write 0 (Control): enable has no value",
+      "write 0 (Control): there's no field named mood",
+    ].join("; ")
+}
+
+test "a value for no field is refused, though every field has one" {
+  expect complaint([trim.write_values(write, [("offset", 0), ("rate", 1), ("gain", 0)])])
+    == "write 0 (Trim): there's no field named gain"
+}
+
+test "a batch keeps the rules that aren't ranges" {
+  expect complaint([
+    window.write_values(write, [("divider", 3), ("low", 9), ("high", 0)]),
+    window.write_values(write, [("divider", 0), ("low", 2), ("high", 1)]),
+  ])
+    == [
+      "write 0 (Window): low = 9 is outside 0..=7",
+      "write 0 (Window): divider = 3 is forbidden by its type",
+      "write 1 (Window): the fields break the rule `low <= high`",
+    ].join("; ")
+}
+
+// These reach a little past each end of Trim's ranges.
+type NearOffset = Int where -9 <= it <= 8
+type NearRate = Int where 0 <= it <= 1001
+
+test "a batch matches a plain version" (rows: List<(NearOffset, NearRate)>) {
+  var frames = List<List<u8>>(), problems = List<WriteProblem>()
+  for index, (offset, rate) in rows {
+    if not (-8 <= offset <= 7) {
+      problem: register_frames.Problem = :out_of_range("offset", offset, -8, 7)
+      problems.push(WriteProblem { index, register: "Trim", problem })
+    }
+
+    if not (1 <= rate <= 1000) {
+      problem: register_frames.Problem = :out_of_range("rate", rate, 1, 1000)
+      problems.push(WriteProblem { index, register: "Trim", problem })
+    }
+
+    bits = offset.floor_mod(16) * 4096 + rate * 4
+    frames.push([write, 0x01, 0xa4, u8(bits / 256), u8(bits % 256)])
+  }
+
+  writes =
+    rows.map(((offset, rate)) => trim.write_values(write, [("offset", offset), ("rate", rate)]))
+  built = build(writes) catch bad {
+    expect not problems.is_empty() and bad.problems == problems
+    return
+  }
+
+  expect problems.is_empty() and built == frames
+}
