@@ -23,7 +23,7 @@ pub spec fn is_frame_of(
 
 pub fn assemble(command: u8, address: [u8], fields: [Field], values: [i128]) -> List<u8> {
   require values.size == fields.size
-  require every i, field in fields { field.allows(values[i]) }
+  proved require every i, field in fields { field.allows(values[i]) }
 
   claim is_frame_of(result, command, address, fields, values)
 

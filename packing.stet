@@ -41,7 +41,7 @@ pub fn packed_size(fields: [Field]) -> Size {
 
 pub fn pack(fields: [Field], values: [i128]) -> List<u8> {
   require values.size == fields.size
-  require every i, field in fields { field.allows(values[i]) }
+  proved require every i, field in fields { field.allows(values[i]) }
 
   claim result.size == (bits_in(fields) + 7) / 8
   claim every i in 0..fields.size { value_at(result, fields, i) == values[i] }
