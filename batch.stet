@@ -71,9 +71,6 @@ fn problems_in(writes: [Write]) -> List<WriteProblem> {
 
   var found = List<WriteProblem>()
   for index, write in writes {
-    invariant found.is_empty() == every done in writes[..index] { is_sound(done) }
-    invariant every done in 0..index { names_offenders(found, done, writes[done]) }
-
     problems = range_problems(write.fields, write.values) + write.flaws
     found.append(problems.map(problem => WriteProblem { index, register: write.register, problem }))
   }

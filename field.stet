@@ -42,12 +42,7 @@ fn bit_count(number: i128) -> Int {
   claim result == 0 or number >= 1 << (result - 1)
 
   var count = 0
-  while count < 127 and number >= i128(1) << count {
-    invariant 0 <= count <= 127 and (count == 0 or number >= 1 << (count - 1))
-
-    count += 1
-  }
-
+  while count < 127 and number >= i128(1) << count { count += 1 }
   count
 }
 

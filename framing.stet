@@ -27,10 +27,7 @@ pub fn assemble(command: u8, address: [u8], fields: [Field], values: [i128]) -> 
 
   claim is_frame_of(result, command, address, fields, values)
 
-  body = packing.pack(fields, values)
-  frame = with_header(command, address, body)
-  prove frame[1 + address.size..] == body
-  frame
+  with_header(command, address, packing.pack(fields, values))
 }
 
 // A frame whose fields are all zero bits, whether or not their ranges have a 0.

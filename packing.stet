@@ -51,21 +51,11 @@ pub fn pack(fields: [Field], values: [i128]) -> List<u8> {
   for i, field in fields {
     invariant start == bits_in(fields[..i]) and bytes.size == (bits_in(fields) + 7) / 8
     invariant every j in 0..i { value_at(bytes, fields, j) == values[j] }
+
+    // Nothing is written past the fields so far, which is why the padding is zero.
     invariant every position in start..8 * bytes.size { bit_at(bytes, position) == 0 }
 
-    spec before = bytes
     put_number(edit bytes, start, field, values[i])
-    prove every j in 0..i { value_at(bytes, fields, j) == value_at(before, fields, j) } by {
-      prove bits_in(fields[..j]) + fields[j].width <= start
-      same_bits_same_number(
-        bytes,
-        before,
-        bits_in(fields[..j]),
-        fields[j].width,
-        fields[j].is_signed(),
-      )
-    }
-
     start += field.width
   }
 
@@ -81,7 +71,6 @@ pub fn unpack(fields: [Field], bytes: [u8]) -> List<i128> {
   var values = List<i128>(), start = 0
   for i, field in fields {
     invariant start == bits_in(fields[..i]) and values.size == i
-    invariant every j in 0..i { values[j] == value_at(bytes, fields, j) }
 
     values.push(get_number(bytes, start, field))
     start += field.width
@@ -101,17 +90,9 @@ fn put_number(edit bytes: [u8], start: Size, field: Field, value: i128) {
 
   for k in 0..field.width {
     invariant k == 0 or number_at(bytes, start, k, field.is_signed()) == value >> (field.width - k)
-    invariant every position in 0..8 * bytes.size {
-      start <= position < start + k or bit_at(bytes, position) == bit_at(old bytes, position)
-    }
 
-    spec before = bytes
     leading = value >> (field.width - 1 - k)
     put_bit(edit bytes, start + k, u8(leading & 1))
-    proof if k > 0 {
-      same_bits_same_number(bytes, before, start, k, field.is_signed())
-    }
-
     proof shift_step(value, field.width - 1 - k)
   }
 }
@@ -147,6 +128,7 @@ fn put_bit(edit bytes: [u8], position: Size, bit: u8) {
 
 fn with_bit(byte: u8, shift: Int, bit: u8) -> u8 {
   require 0 <= shift < 8, bit <= 1
+
   claim every k in 0..8 {
     (result >> k) & 1 == if k == shift { bit } else { (byte >> k) & 1 }
   }
@@ -162,13 +144,7 @@ fn get_bit(bytes: [u8], position: Size) -> u8 {
   (bytes[position / 8] >> (7 - position % 8)) & 1
 }
 
-proof fn same_bits_same_number(a: [u8], b: [u8], start: Int, width: Int, is_signed: Bool) {
-  require width >= 1
-  require every position in start..start + width { bit_at(a, position) == bit_at(b, position) }
-
-  claim number_at(a, start, width, is_signed) == number_at(b, start, width, is_signed)
-}
-
+// Until a field's last bit is read, doubling the number can't overflow.
 proof fn room_for_a_bit(number: i128, width: Int, is_signed: Bool) {
   require fits(number, width, is_signed), width < if is_signed { 128 } else { 127 }
 
@@ -176,11 +152,12 @@ proof fn room_for_a_bit(number: i128, width: Int, is_signed: Bool) {
 
   digits = if is_signed { width - 1 } else { width }
   shift_is_power(digits)
-  shift_is_power(126)
   power_grows_with_exponent(2, digits, 126)
 }
 
+// A number's leading bits are those before the last of them, doubled, plus that last one.
 proof fn shift_step(value: i128, shift: Int) {
   require 0 <= shift < 128
+
   claim value >> shift == 2 * (value >> (shift + 1)) + ((value >> shift) & 1)
 }

@@ -52,14 +52,10 @@ pub fn Register.write(self, command: u8, contents: R) -> Write {
 pub fn Register.write_values(self, command: u8, named: [(Str, i128)]) -> Write {
   var fields = List<Field>(), values = List<i128>(), flaws = List<Problem>()
   for index, field in fields_of<R> {
-    invariant values.size == fields.size
-
     given = named.filter(((name, _)) => name == field.name)
     if given.is_empty() { flaws.push(:missing_field(field.name)) }
     if given.size > 1 { flaws.push(:repeated_field(field.name)) }
     for (_, value) in given {
-      invariant values.size == fields.size
-
       if is_forbidden<R>(index, field, value) { flaws.push(:forbidden(field.name, value)) }
       fields.push(field)
       values.push(value)
