@@ -1,2 +1,75 @@
 # register_frames
-Builds SPI command frames from records, and unpacks replies back into them. SPEC.md has the brief.
+Builds SPI command frames from records, and unpacks replies back into them. You write a chip's register as a record, and each field's range gives its width in bits. The package only makes and reads bytes, so it works with any SPI driver.
+
+Add it to your program with `stet add PATH/TO/THIS/FOLDER bench/register_frames`. Then:
+
+```stet
+import bench/register_frames { Register, build }
+
+type Mode = Int where 0 <= it <= 7  // 3 bits
+type Gain = Int where 0 <= it <= 31  // 5 bits
+
+data Control { mode: Mode, gain: Gain, enable: Bool }
+
+const control = Register<Control> { address: [0x20] }
+const write: u8 = 0x02
+
+fn main() {
+  frames = build([control.write(write, Control { mode: 5, gain: 17, enable: true })])
+  Console.print(frames[0].map(byte => Int(byte).hex(2)).join(" "))  // 02 20 b1 80
+
+  found = control.unpack([0xff, 0xff, 0xb1, 0x80])
+  Console.print("gain is {found.gain}")  // gain is 17
+
+  // A Control can't hold a bad value, so numbers from a file or a sweep go in by name.
+  _ = build([control.write_values(write, [("mode", 9), ("gain", 40), ("enable", 1)])]) catch bad {
+    // write 0 (Control): mode = 9 is outside 0..=7; write 0 (Control): gain = 40 is outside 0..=31
+    Console.print("{bad}")
+  }
+}
+```
+
+demo/main.stet is a longer program, which talks to a simulated board.
+
+| Call | What it does |
+|-|-|
+| `Register<R> { address }` | Names a register whose contents are an R. The address is any number of bytes. |
+| `register.write(command, record)` | Describes a write, for a batch. |
+| `register.write_values(command, named)` | The same, from unchecked `(name, number)` pairs, one for each field. A Bool's number is 0 or 1. |
+| `build(writes)` | Returns a frame for each write. If any has a problem, it builds none, and fails with a `BadBatch` that lists the problems. A batch can mix registers. |
+| `register.frame(command, record)` | Returns the frame for one record, and can't fail. |
+| `register.read_request(command)` | Returns the command and the address, and then zeros for the chip to answer over. |
+| `register.unpack(reply)` | Returns the record in a frame, or in a reply of the same length, ignoring the command, the address and the padding. It fails with a `BadReply` if the length is wrong or the values break the type's rules. |
+
+## Frames and widths
+A frame is the command byte, the address, and then the fields in declared order, most significant bit first. Zeros fill the last byte.
+
+    command    address    mode gain    enable padding
+    00000010   00100000   101  10001   1      0000000
+
+A field takes the fewest bits that hold all of its range. The range can be on the field's type, or on the record, as in `data Trim { offset: Int, rate: Int } where -8 <= offset <= 7, 1 <= rate <= 1000`.
+
+| Field | Bits |
+|-|-|
+| `Bool` | 1 |
+| `Int where 0 <= it <= 31`, or `u8 where it < 32` | 5 |
+| `Int where 1 <= it <= 1000` | 10. A value is sent as it is, and not as an offset from the lowest. |
+| `Int where -8 <= it <= 7` | 4, in two's complement |
+| `u8`, `u16`, `u32`, `u64`, `i8`, `i16` or `i32` | As its name says |
+| An integer with no range or half of one, a float, or anything else | The program isn't built, and the error names the field. |
+
+- **Narrowing a range can narrow the field.** If the data sheet gives a field five bits but allows only 0 to 10, write `where 0 <= it <= 31, it is 0..=10`. Rules that aren't plain ranges are enforced, but don't change a width.
+- **Put commas between ranges.** `mode <= 7 and gain <= 31` can't be read as a range. A `u8` under such a rule is refused until it has a range of its own, so that it isn't taken for 8 bits by mistake.
+- **Reserved bits** are a field like any other, which you can give a default of 0.
+- A `pub type` with private fields has to lend them: `pub Control is register_frames.Record { may read, build }`.
+
+## What's proved
+For any list of fields, and any values:
+- A field's width is the fewest bits, at least one, that hold its range.
+- A frame has the command, the address, and each value in its own bits, in order and most significant bit first. After the address, it's as long as the sum of the widths rounded up to whole bytes, and its padding is zero.
+- Unpacking a frame gives the values that it was built from.
+- A batch gives frames exactly when every value is in range and no write has another problem. If it's refused, every value that's out of range is named with its field.
+
+The step between a record and those lists is generic. For one sample record (proved.stet), it's proved that the frame has the expected bits, and that unpacking it returns the record. For other types that step is only tested: reading their ranges, refusing a type that lacks a width, and turning records into numbers and back. That a record's numbers are in their ranges is also checked on every call.
+
+These are only tested as well: matching names to fields in `write_values`, rules that aren't ranges, which replies are refused for their values, `read_request`, and the wording of errors.

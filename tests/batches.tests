@@ -98,3 +98,15 @@ test "a batch matches a plain version" (rows: List<(NearOffset, NearRate)>) {
 
   expect problems.is_empty() and built == frames
 }
+
+// The data sheet gives it five bits, but allows fewer values than those can hold.
+type Level = Int where 0 <= it <= 31, it is 0..=10
+
+data Output { level: Level, reserved: Int = 0 } where 0 <= reserved <= 7
+
+test "a rule that isn't a range limits a field without narrowing it" {
+  output = register_frames.Register<Output> { address: [] }
+  expect build([output.write(write, Output { level: 10 })]) == [[write, 0b01010_000]]
+  expect complaint([output.write_values(write, [("level", 11), ("reserved", 0)])])
+    == "write 0 (Output): level = 11 is forbidden by its type"
+}
