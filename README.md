@@ -61,7 +61,7 @@ A field takes the fewest bits that hold all of its range. The range can be on th
 - **Narrowing a range can narrow the field.** If the data sheet gives a field five bits but allows only 0 to 10, write `where 0 <= it <= 31, it is 0..=10`. Rules that aren't plain ranges are enforced, but don't change a width.
 - **Put commas between ranges.** `mode <= 7 and gain <= 31` can't be read as a range. A `u8` under such a rule is refused until it has a range of its own, so that it isn't taken for 8 bits by mistake.
 - **Reserved bits** are a field like any other, which you can give a default of 0.
-- A `pub type` with private fields has to lend them: `pub Control is register_frames.Record { may read, build }`.
+- **A record that's declared with `type`** has to lend its fields, unless they're all `pub`, even if it never leaves its module: `Control is register_frames.Record { may read, build }`. Begin that line with `pub` if other modules use it as a register. A `data` record needs no such line.
 
 ## What's proved
 For any list of fields, and any values:

@@ -7,7 +7,7 @@ import ./scalar { NoWidth, Scalar }
 
 // A record whose fields can be packed into a frame.
 pub trait Record: Owned reads, builds {
-  else "A register has to be a record whose fields are Bools, or integers with ranges."
+  else "A register has to be a record whose fields are Bools, or integers with ranges. Its fields also have to be public, as with `data`, or else lent, as in `Control is register_frames.Record \{ may read, build }`."
 
   internal type_name() -> Text uses nothing
   internal read_fields() -> List<Field> fails Refused uses nothing

@@ -1,5 +1,6 @@
 #!/bin/sh
-# Adds the package to a new program, which must build only if its register's fields have widths.
+# Adds the package to a new program, which must build only if its register's fields have widths
+# and the package can see them.
 set -e
 
 package=$PWD
@@ -10,13 +11,13 @@ mkdir src
 head -n 1 "$package/package.stet" > package.stet
 stet add "$package" bench/register_frames > added.log 2>&1
 
-# Builds a program whose register has this field.
+# Builds a program whose register is declared like this.
 build_with() {
   cat > src/main.stet <<END
 import bench/register_frames { Register }
 
 type Gain = Int where 0 <= it <= 511
-data Control { enable: Bool, $1 }
+$1
 
 fn main() {
   request = Register<Control> { address: [0x20] }.read_request(0x03)
@@ -28,15 +29,27 @@ END
 
 expect_refused() {
   if build_with "$1"; then
-    echo "a register with '$1' was built"
+    echo "the register '$1' was built"
     exit 1
   fi
   grep -qF "$2" build.log || { cat build.log; exit 1; }
 }
 
-build_with 'gain: Gain' || { cat build.log; exit 1; }
-test "$(tmp/main)" = 4
+expect_built() {
+  build_with "$1" || { cat build.log; exit 1; }
+  test "$(tmp/main)" = 4
+}
 
-expect_refused 'gain: Int' 'Control.gain has no bit width.'
-expect_refused 'gain: F64' 'the part `gain` is an `F64`'
-expect_refused 'gain: Gain?' "A register's field has to be a Bool, or an integer with a range"
+expect_built 'data Control { enable: Bool, gain: Gain }'
+
+expect_refused 'data Control { enable: Bool, gain: Int }' 'Control.gain has no bit width.'
+expect_refused 'data Control { enable: Bool, gain: F64 }' 'the part `gain` is an `F64`'
+expect_refused 'data Control { enable: Bool, gain: Gain? }' \
+  "A register's field has to be a Bool, or an integer with a range"
+
+# The error for private fields gives the line to write, and that line works.
+private='type Control { enable: Bool, gain: Gain }'
+lending='Control is register_frames.Record { may read, build }'
+expect_refused "$private" "$lending"
+expect_built "$private
+$lending"
