@@ -20,3 +20,4 @@
 - `Size` has no width by itself, like `Int`, though it has a limit of 2^56.
 - A tuple can be a register, and its fields are named by their positions.
 - A reply whose values are bad names its out-of-range fields first. The record's own rules are only tried once every field is fine, and only the first that's broken is named.
+- A type whose line for `Record` has a `skip` is refused, since that field wouldn't come back from its frame.

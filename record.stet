@@ -24,6 +24,13 @@ every record of Scalar is Record {
   fn type_name() -> Text { Self.facts.name }
 
   fn read_fields() -> List<Field> fails Refused {
+    // A skipped field would need no width, and would be lost between a frame and its record.
+    if Self.facts.skipped.first() is some(name) {
+      fail Refused {
+        message: "{Self.facts.name}.{name} can't be skipped, since a frame has every field.",
+      }
+    }
+
     var fields = List<Field>()
     for part<F> in Self {
       name: Text = if Self.facts.is_tuple { "{part.index}" } else { part.name }

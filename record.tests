@@ -72,3 +72,9 @@ test "a range that can't be read isn't taken for a whole byte" {
 
 data Impossible { mode: Mode } where mode > 7
 expect refusal<Impossible>() == "Impossible.mode has no bit width, since no value is in its range."
+
+type Labeled { label: Int = 0, mode: Mode }
+
+Labeled is Record { skip label }
+
+expect refusal<Labeled>() == "Labeled.label can't be skipped, since a frame has every field."

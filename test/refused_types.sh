@@ -53,3 +53,6 @@ lending='Control is register_frames.Record { may read, build }'
 expect_refused "$private" "$lending"
 expect_built "$private
 $lending"
+
+expect_refused 'type Control { enable: Bool, gain: Gain, label: Int = 0 }
+Control is register_frames.Record { may read, build; skip label }' "Control.label can't be skipped"
