@@ -48,10 +48,19 @@ pub spec fn names_offenders(problems: [WriteProblem], index: Int, write: Write) 
   }
 }
 
+// Whether each of the write's other problems is named too.
+pub spec fn names_flaws(problems: [WriteProblem], index: Int, write: Write) -> Bool {
+  every problem in write.flaws {
+    problems.has(WriteProblem { index, register: write.register, problem })
+  }
+}
+
 pub fn build(writes: [Write]) -> List<List<u8>> fails BadBatch {
   claim succeeds == every write in writes { is_sound(write) }
   claim if fails bad {
-    every index, write in writes { names_offenders(bad.problems, index, write) }
+    every index, write in writes {
+      names_offenders(bad.problems, index, write) and names_flaws(bad.problems, index, write)
+    }
   }
 
   claim if succeeds {
@@ -68,6 +77,7 @@ pub fn build(writes: [Write]) -> List<List<u8>> fails BadBatch {
 fn problems_in(writes: [Write]) -> List<WriteProblem> {
   claim result.is_empty() == every write in writes { is_sound(write) }
   claim every index, write in writes { names_offenders(result, index, write) }
+  claim every index, write in writes { names_flaws(result, index, write) }
 
   var found = List<WriteProblem>()
   for index, write in writes {

@@ -3,7 +3,7 @@
 import ./field { Field }
 import ./framing
 import ./packing { bit_at, number_at }
-import ./register_frames { Register }
+import ./register_frames { Register, build }
 
 // For any fields, and any values in their ranges, unpacking undoes packing.
 pub fn pack_then_unpack(fields: [Field], values: [i128]) -> List<i128> {
@@ -52,4 +52,11 @@ pub fn frame_by_hand(register: Register<Control>, command: u8, contents: Control
   claim every position in 13..16 { bit_at(body, position) == 0 }
 
   register.frame(command, contents)
+}
+
+// A batch never refuses a record, and its frame there unpacks to that record too.
+pub fn write_then_build(register: Register<Control>, command: u8, contents: Control) -> Control {
+  claim succeeds and result == contents
+
+  register.unpack(build([register.write(command, contents)])[0])
 }

@@ -10,7 +10,8 @@ must only panic explicitly
 
 import ./batch
 import ./field { Field }
-import ./framing
+import ./framing { is_frame_of }
+import ./packing { bits_in }
 import ./problem { range_problems }
 import ./record { fields_of, is_forbidden }
 
@@ -29,6 +30,8 @@ pub data Register<R: Record> { address: List<u8> }
 
 // Builds the frame that sends this record. A record's own rules keep its fields in range.
 pub fn Register.frame(self, command: u8, contents: R) -> List<u8> {
+  claim is_frame_of(result, command, @address, fields_of<R>, contents.to_numbers())
+
   fields = fields_of<R>
   values = contents.to_numbers()
   if values.size != fields.size or not every i, field in fields { field.allows(values[i]) } {
@@ -40,6 +43,12 @@ pub fn Register.frame(self, command: u8, contents: R) -> List<u8> {
 
 // Describes a write of this record, for `build`.
 pub fn Register.write(self, command: u8, contents: R) -> Write {
+  claim result.register == R.type_name()
+    and result.command == command
+    and result.address == @address
+  claim result.fields == fields_of<R> and result.values == contents.to_numbers()
+  claim result.flaws.is_empty()
+
   fields = fields_of<R>
   values = contents.to_numbers()
   if values.size != fields.size { panic("a record has a value for each field") }
@@ -50,6 +59,10 @@ pub fn Register.write(self, command: u8, contents: R) -> Write {
 // Each field needs one, by name and in any order, and a Bool's is 0 or 1. It's `build` that reports
 // what's wrong with them.
 pub fn Register.write_values(self, command: u8, named: [(Str, i128)]) -> Write {
+  claim result.register == R.type_name()
+    and result.command == command
+    and result.address == @address
+
   var fields = List<Field>(), values = List<i128>(), flaws = List<Problem>()
   for index, field in fields_of<R> {
     given = named.filter(((name, _)) => name == field.name)
@@ -76,11 +89,21 @@ pub fn Register.write_values(self, command: u8, named: [(Str, i128)]) -> Write {
 
 // Builds a frame for each write, in order. If any write has a problem, it builds none, and fails
 // with the problems of them all.
-pub fn build(writes: [Write]) -> List<List<u8>> fails BadBatch { batch.build(writes) }
+pub fn build(writes: [Write]) -> List<List<u8>> fails BadBatch {
+  claim same as batch.build
+
+  batch.build(writes)
+}
 
 // Builds the frame that asks for the register's contents. Its fields are all zero bits, which keep
 // the clock running while the chip answers.
 pub fn Register.read_request(self, command: u8) -> List<u8> {
+  spec start = 1 + @address.size
+
+  claim result.size == start + (bits_in(fields_of<R>) + 7) / 8
+  claim result[0] == command and result[1..start] == @address
+  claim every byte in result[start..] { byte == 0 }
+
   framing.blank(command, @address, fields_of<R>)
 }
 

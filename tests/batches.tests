@@ -20,6 +20,15 @@ test "a record has the same frame in a batch as by itself" (command: u8, sample:
   expect build([every_kind.write(command, sample)]) == [every_kind.frame(command, sample)]
 }
 
+test "a long batch is built and checked to its end" {
+  var writes = List.filled_by(5000, i => trim.write(write, Trim { offset: 0, rate: 1 + i / 5 }))
+  frames = build(writes)
+  expect frames.size == 5000 and frames[4999] == [write, 0x01, 0xa4, 0x0f, 0xa0]
+
+  writes.push(trim.write_values(write, [("offset", 8), ("rate", 1)]))
+  expect complaint(writes) == "write 5000 (Trim): offset = 8 is outside -8..=7"
+}
+
 test "every offending field in a batch is named with its value" {
   expect complaint([
     control.write_values(write, [("mode", 8), ("gain", 31), ("enable", 2)]),

@@ -1,4 +1,4 @@
-import register_frames { Register }
+import register_frames { Register, build }
 import ./board { Control, Sample, Trim, control, every_kind, trim, write }
 
 test "a frame, worked by hand" {
@@ -35,4 +35,19 @@ test "a frame matches a plain version" (command: u8, sample: Sample) {
 
   expect every_kind.frame(command, sample).map(byte => digits(byte, 8)).join("")
     == expected.join("")
+}
+
+data Counter { count: u32, is_running: Bool }
+
+test "every call sends the whole command and address" (command: u8, address: List<u8>) {
+  counter = Register<Counter> { address }
+  contents = Counter { count: 0x1234_5678, is_running: true }
+  expected = concat([[command], address, [0x12, 0x34, 0x56, 0x78, 0x80]])
+
+  expect counter.frame(command, contents) == expected
+  expect build([counter.write(command, contents)]) == [expected]
+  expect build([counter.write_values(command, [("count", 0x1234_5678), ("is_running", 1)])])
+    == [expected]
+  expect counter.read_request(command) == concat([[command], address, [0, 0, 0, 0, 0]])
+  expect counter.unpack(expected) == contents
 }
