@@ -3,7 +3,7 @@
 import ./field { Field }
 import ./framing
 import ./packing { bit_at, number_at }
-import ./register_frames { Register, build }
+import ./register_frames { BadBatch, BadReply, Register, WriteProblem, build }
 
 // For any fields, and any values in their ranges, unpacking undoes packing.
 pub fn pack_then_unpack(fields: [Field], values: [i128]) -> List<i128> {
@@ -59,4 +59,72 @@ pub fn write_then_build(register: Register<Control>, command: u8, contents: Cont
   claim succeeds and result == contents
 
   register.unpack(build([register.write(command, contents)])[0])
+}
+
+// This sample has rules that aren't ranges: on its first field, on its last, and between fields.
+// One field's name begins with another's.
+pub type Divider = Int where 0 <= it <= 5, it != 3
+
+pub data Clocks { div: Divider, low: u8, high: u8, div2: Divider }
+  where low <= 7, high <= 7, low <= high, div != div2
+
+// These are the same rules, written out by hand.
+spec fn is_clocks(div: Int, low: Int, high: Int, div2: Int) -> Bool {
+  div is 0 | 1 | 2 | 4 | 5 and div2 is 0 | 1 | 2 | 4 | 5 and 0 <= low <= high <= 7 and div != div2
+}
+
+// Whatever names and numbers are given, nothing panics, and the chip only gets what was asked for.
+pub fn send_any_names(register: Register<Clocks>, command: u8, named: [(Str, i128)]) -> Clocks {
+  claim never panics
+  claim never fails BadReply
+  claim if succeeds {
+    every (name, value) in named {
+      name == "div" and value == result.div
+        or name == "low" and value == result.low
+        or name == "high" and value == result.high
+        or name == "div2" and value == result.div2
+    }
+  }
+
+  frames = build([register.write_values(command, named)])
+  register.unpack(frames[0])
+}
+
+// With the right names, numbers are refused only if they break a rule.
+pub fn send_numbers(
+  register: Register<Clocks>,
+  command: u8,
+  div: i128,
+  low: i128,
+  high: i128,
+  div2: i128,
+) -> List<List<u8>> fails BadBatch {
+  claim succeeds == is_clocks(div, low, high, div2)
+  claim if fails bad {
+    0 <= high <= 7 or bad.problems.has(WriteProblem {
+      index: 0,
+      register: "Clocks",
+      problem: :out_of_range("high", high, 0, 7),
+    })
+  }
+
+  build([
+    register.write_values(command, [("div2", div2), ("low", low), ("div", div), ("high", high)]),
+  ])
+}
+
+pub fn unpack_any_reply(register: Register<Clocks>, reply: [u8]) -> Clocks {
+  spec body = reply[min(1 + register.address.size, reply.size)..]
+  spec div = number_at(body, 0, 3, false)
+  spec low = number_at(body, 3, 3, false)
+  spec high = number_at(body, 6, 3, false)
+  spec div2 = number_at(body, 9, 3, false)
+
+  claim never panics
+  claim succeeds == (body.size == 2 and is_clocks(div, low, high, div2))
+  claim if succeeds {
+    result.div == div and result.low == low and result.high == high and result.div2 == div2
+  }
+
+  register.unpack(reply)
 }

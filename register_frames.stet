@@ -8,7 +8,7 @@ pub module
 must be proved
 must only panic explicitly
 
-import ./batch
+import ./batch { is_sound }
 import ./field { Field }
 import ./framing { is_frame_of }
 import ./packing { bits_in }
@@ -59,16 +59,57 @@ pub fn Register.write(self, command: u8, contents: R) -> Write {
 // Each field needs one, by name and in any order, and a Bool's is 0 or 1. It's `build` that reports
 // what's wrong with them.
 pub fn Register.write_values(self, command: u8, named: [(Str, i128)]) -> Write {
+  claim never panics
   claim result.register == R.type_name()
     and result.command == command
     and result.address == @address
 
+  // A field only gets a number that was given by its exact name, and gets each one that was.
+  claim every i, field in result.fields { named.has((field.name, result.values[i])) }
+  claim every field in fields_of<R> {
+    every (name, value) in named {
+      name != field.name or is_paired(result.fields, result.values, field, value)
+    }
+  }
+
+  // A write can only be built if it has the record's fields in order, and no name is left over.
+  claim if result.flaws.is_empty() {
+    result.fields == fields_of<R>
+      and every (name, _) in named { fields_of<R>.any(field => field.name == name) }
+  }
+
+  // If `build` would accept it, its numbers make a record.
+  claim if is_sound(result) {
+    every i, value in result.values { R.accepts(i, value) }
+      and R.from_numbers(result.values) returns _
+  }
+
   var fields = List<Field>(), values = List<i128>(), flaws = List<Problem>()
   for index, field in fields_of<R> {
+    invariant values.size == fields.size
+    invariant every i, each in fields { named.has((each.name, values[i])) }
+    invariant every each in fields_of<R>[..index] {
+      every (name, value) in named { name != each.name or is_paired(fields, values, each, value) }
+    }
+
+    invariant if flaws.is_empty() { fields == fields_of<R>[..index] }
+    invariant if flaws.is_empty() {
+      every i, each in fields { not is_forbidden<R>(i, each, values[i]) }
+    }
+
     given = named.filter(((name, _)) => name == field.name)
     if given.is_empty() { flaws.push(:missing_field(field.name)) }
     if given.size > 1 { flaws.push(:repeated_field(field.name)) }
-    for (_, value) in given {
+    spec was_flawless = flaws.is_empty()
+    spec before = fields
+    for at, (_, value) in given {
+      invariant if flaws.is_empty() { was_flawless }
+      invariant fields.size == before.size + at and fields[..before.size] == before
+      invariant every i in before.size..fields.size { fields[i] == field }
+      invariant if flaws.is_empty() {
+        every i, each in fields { not is_forbidden<R>(i, each, values[i]) }
+      }
+
       if is_forbidden<R>(index, field, value) { flaws.push(:forbidden(field.name, value)) }
       fields.push(field)
       values.push(value)
@@ -85,6 +126,10 @@ pub fn Register.write_values(self, command: u8, named: [(Str, i128)]) -> Write {
   }
 
   Write { register: R.type_name(), command, address: @address, fields, values, flaws }
+}
+
+spec fn is_paired(fields: [Field], values: [i128], field: Field, value: i128) -> Bool {
+  any i in 0..min(fields.size, values.size) { fields[i] == field and values[i] == value }
 }
 
 // Builds a frame for each write, in order. If any write has a problem, it builds none, and fails

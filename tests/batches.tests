@@ -1,5 +1,7 @@
-import register_frames { BadBatch, Write, WriteProblem, build }
-import ./board { Control, Sample, Trim, control, every_kind, trim, window, write }
+import register_frames { BadBatch, Problem, Write, WriteProblem, build }
+import ./board {
+  Control, Sample, Trim, control, every_kind, taps, taps_problems, trim, window, write,
+}
 
 fn complaint(writes: [Write]) -> Text {
   _ = build(writes) catch e { return "{e}" }
@@ -75,6 +77,50 @@ test "a batch keeps the rules that aren't ranges" {
       "write 0 (Window): divider = 3 is forbidden by its type",
       "write 1 (Window): the fields break the rule `low <= high`",
     ].join("; ")
+}
+
+fn problems_of(one: Write) -> List<Problem> {
+  _ = build([one]) catch bad { return bad.problems.map(each => each.problem) }
+  []
+}
+
+test "numbers in and around their ranges are refused for just the rules that they break" {
+  for gain in -1..=8 {
+    for tap in -1..=6 {
+      for gain2 in -1..=6 {
+        one = taps.write_values(write, [("gain2", gain2), ("gain", gain), ("tap", tap)])
+        expect problems_of(one) == taps_problems(gain, tap, gain2)
+      }
+    }
+  }
+}
+
+test "a name has to match exactly" {
+  name = each("gain2", "gai", "again", "Gain", "gain ", "")
+  expect problems_of(control.write_values(write, [("mode", 0), (name, 1), ("enable", 0)]))
+    == [:missing_field("gain"), :unknown_field(name)]
+}
+
+// Taps has no field with the last of these names.
+type Name = gain | tap | gain2 | tap2
+
+test "names are accepted only if each field has one, and none is left over" (names: List<Name>) {
+  var expected = List<Problem>()
+  for field in [Name.gain, :tap, :gain2] {
+    count = names.count(each => each == field)
+    if count == 0 { expected.push(:missing_field(field.name)) }
+    if count > 1 { expected.push(:repeated_field(field.name)) }
+  }
+
+  for each in names {
+    if each == :tap2 { expected.push(:unknown_field("tap2")) }
+  }
+
+  one = taps.write_values(write, names.map(each => (each.name, i128(Int(each)))))
+  expect problems_of(one) == expected
+  if expected.is_empty() {
+    expect build([one]) == [[write, 0x32, 0b000_001_01, 0b0_0000000]]
+  }
 }
 
 // These reach a little past each end of Trim's ranges.

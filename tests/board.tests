@@ -1,6 +1,6 @@
 // The registers of a made-up board, which the other tests share.
 
-import register_frames { Register }
+import register_frames { Problem, Register }
 
 pub const write: u8 = 0x02
 
@@ -38,3 +38,24 @@ pub type Divider = Int where 0 <= it <= 5, it != 3
 pub data Window { divider: Divider, low: Mode, high: Mode } where low <= high
 
 pub const window = Register<Window> { address: [0x31] }
+
+// It has a forbidden value in its middle field and in its last, and two rules between fields. One
+// field's name begins with another's.
+pub data Taps { gain: Mode, tap: Divider, gain2: Divider } where gain <= tap, tap != gain2
+
+pub const taps = Register<Taps> { address: [0x32] }
+
+// What's wrong with these numbers for Taps, written from its rules alone.
+pub fn taps_problems(gain: i128, tap: i128, gain2: i128) -> List<Problem> {
+  var problems = List<Problem>()
+  if not (0 <= gain <= 7) { problems.push(:out_of_range("gain", gain, 0, 7)) }
+  if not (0 <= tap <= 5) { problems.push(:out_of_range("tap", tap, 0, 5)) }
+  if not (0 <= gain2 <= 5) { problems.push(:out_of_range("gain2", gain2, 0, 5)) }
+  if tap == 3 { problems.push(:forbidden("tap", 3)) }
+  if gain2 == 3 { problems.push(:forbidden("gain2", 3)) }
+  if not problems.is_empty() { return problems }
+
+  if gain > tap { return [:broken_rule("gain <= tap")] }
+  if tap == gain2 { return [:broken_rule("tap != gain2")] }
+  []
+}

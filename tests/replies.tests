@@ -1,5 +1,8 @@
 import register_frames { BadReply, Register }
-import ./board { Control, Sample, Trim, Window, control, every_kind, trim, window, write }
+import ./board {
+  Control, Mode, Sample, Taps, Trim, Window, control, every_kind, taps, taps_problems, trim, window,
+  write,
+}
 
 test "unpacking a frame returns its record" (a: Control, b: Trim, c: Sample, d: Window) {
   expect control.unpack(control.frame(write, a)) == a
@@ -58,6 +61,32 @@ test "every possible reply is either read exactly or refused" {
       expect window.unpack(reply) fails :bad_values(_)
     }
   }
+}
+
+test "every possible reply is refused for just the rules that it breaks" {
+  for bits in 0..1 << 9 {
+    (gain, tap, gain2) = (bits >> 6, (bits >> 3) & 7, bits & 7)
+    expected = taps_problems(gain, tap, gain2)
+    found = taps.unpack([0, 0, u8(bits >> 1), u8((bits & 1) << 7)]) catch bad {
+      expect not expected.is_empty() and bad == :bad_values(expected)
+      continue
+    }
+
+    expect expected.is_empty() and found == Taps { gain, tap, gain2 }
+  }
+}
+
+// A type's claims come after its `where` in the list of its rules.
+type Pins { input: Mode, output: Mode } where input != 0
+  claim @input != @output
+
+Pins is register_frames.Record { may read, build }
+
+test "a reply that breaks a claim of its type is refused" {
+  pins = Register<Pins> { address: [] }
+  expect complaint(pins, [0, 0b001_001_00])
+    == "in the reply, the fields break the rule `@input != @output`"
+  expect pins.unpack([0, 0b001_010_00]) == Pins { input: 1, output: 2 }
 }
 
 // Its fields are private to this module, so it lends them.
