@@ -167,6 +167,8 @@ BadReply is Shown {
 // Unpacks a frame, or the reply to one, which on SPI is just as long. What a chip sends during the
 // command and the address means nothing, and nor does its padding, so those are ignored.
 pub fn Register.unpack(self, reply: [u8]) -> R fails BadReply {
+  claim never panics
+
   fields = fields_of<R>
   values = framing.values_in(reply, @address, fields)
     else fail :wrong_size(framing.frame_size(@address, fields), reply.size)

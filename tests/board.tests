@@ -16,6 +16,7 @@ pub data Trim { offset: Int, rate: Int } where -8 <= offset <= 7, 1 <= rate <= 1
 pub const trim = Register<Trim> { address: [0x01, 0xa4] }
 
 pub type Channel = distinct u8 where it <= 3
+pub type Count = Size where it <= 1000
 pub type Wide = i128 where -(1 << 71) <= it < 1 << 71
 
 pub data Sample {
@@ -29,6 +30,7 @@ pub data Sample {
   f: i16,
   g: i32,
   wide: Wide,
+  count: Count,
 }
 
 pub const every_kind = Register<Sample> { address: [] }

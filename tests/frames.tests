@@ -30,7 +30,8 @@ test "a frame matches a plain version" (command: u8, sample: Sample) {
     digits(sample.f, 16),
     digits(sample.g, 32),
     digits(sample.wide, 72),
-    "00000",
+    digits(sample.count, 10),
+    "000",
   ]
 
   expect every_kind.frame(command, sample).map(byte => digits(byte, 8)).join("")

@@ -99,3 +99,22 @@ test "a record with private fields can be a register" {
   expect locked.frame(write, Locked { key: 0xa5, is_open: true }) == [write, 1, 0xa5, 0x80]
   expect locked.unpack([0, 0, 0xa5, 0x80]) == Locked { key: 0xa5, is_open: true }
 }
+
+data Raw { a: u8, b: u16, c: u32, d: u64, e: i8, f: i16, g: i32 }
+
+test "a sized field takes whatever its bits spell" (body: [u8; 22]) {
+  raw = Register<Raw> { address: [] }
+  reply = concat([[0x03], body])
+  expect raw.frame(0x03, raw.unpack(reply)) == reply
+}
+
+// Each range reaches past what its type can hold.
+data Overstated { total: Int, count: Size } where 0 <= total < 1 << 64, count < 1 << 64
+
+test "a reply with a number that's too large for its type is refused" {
+  expect complaint(Register<Overstated> { address: [] }, [0xff; 17])
+    == [
+      "in the reply, total = 18446744073709551615 is forbidden by its type",
+      "count = 18446744073709551615 is forbidden by its type",
+    ].join("; ")
+}
