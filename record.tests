@@ -78,3 +78,58 @@ type Labeled { label: Int = 0, mode: Mode }
 Labeled is Record { skip label }
 
 expect refusal<Labeled>() == "Labeled.label can't be skipped, since a frame has every field."
+
+// Whichever comes first, the tighter limit wins.
+data TightFirst { trim: Int } where -4 <= trim <= 3, -8 <= trim <= 7
+data TightLast { trim: Int } where -8 <= trim <= 7, -4 <= trim <= 3
+data TightType { mode: Mode } where -8 <= mode <= 31
+
+expect summary<TightFirst>() == "trim -4..=3 in 3"
+expect summary<TightLast>() == "trim -4..=3 in 3"
+expect summary<TightType>() == "mode 0..=7 in 3"
+
+data PastSize { a: u8, b: i8 } where -1 <= a <= 1000, -1000 <= b <= 1000
+expect summary<PastSize>() == "a 0..=255 in 8, b -128..=127 in 8"
+
+// A sized type supplies the limit that isn't stated, as long as every rule can be read.
+data HalfStated { a: i8, b: i8, c: u8 } where a <= 7, b >= -8, c >= 1
+expect summary<HalfStated>() == "a -128..=7 in 8, b -8..=127 in 8, c 1..=255 in 8"
+
+data Constant { a: Int, b: u8 } where a == 0, b == 5
+expect summary<Constant>() == "a 0..=0 in 1, b 5..=5 in 3"
+
+type OnlyHigh8 = i8 where it <= 7, it is -8..=7
+type OnlyLow8 = i8 where it >= -8, it is -8..=7
+type OnlyHigh16 = i16 where it <= 7, it is -8..=7
+type OnlyLow16 = i16 where it >= -8, it is -8..=7
+type OnlyHigh32 = i32 where it <= 7, it is -8..=7
+type OnlyLow32 = i32 where it >= -8, it is -8..=7
+
+test "half a range doesn't give a signed field a width, under a rule that can't be read" {
+  for message in [
+    refusal<(Bool, OnlyHigh8)>(),
+    refusal<(Bool, OnlyLow8)>(),
+    refusal<(Bool, OnlyHigh16)>(),
+    refusal<(Bool, OnlyLow16)>(),
+    refusal<(Bool, OnlyHigh32)>(),
+    refusal<(Bool, OnlyLow32)>(),
+  ] {
+    expect message.contains("1 has no bit width, since `it is -8..=7` isn't a plain range.")
+  }
+}
+
+data Beside<T> { value: T, a: Bool, b: Bool } where a or b
+
+test "no sized type is taken for its whole width, under a rule that can't be read" {
+  for message in [
+    refusal<Beside<u8>>(),
+    refusal<Beside<u16>>(),
+    refusal<Beside<u32>>(),
+    refusal<Beside<u64>>(),
+    refusal<Beside<i8>>(),
+    refusal<Beside<i16>>(),
+    refusal<Beside<i32>>(),
+  ] {
+    expect message.starts_with("Beside.value has no bit width, since `a or b` isn't a plain range.")
+  }
+}

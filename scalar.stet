@@ -23,10 +23,76 @@ pub type Limits {
   other_rule: Text? = none,
 }
 
+// Whether a number is within the limits that are stated.
+spec fn is_within(limits: Limits, number: Int) -> Bool {
+  (limits.low else number) <= number <= (limits.high else number)
+}
+
+// Whether it's also one that the field's sized type can hold, if it has one.
+spec fn is_possible(limits: Limits, number: Int) -> Bool {
+  is_within(limits, number) and if limits.sized is some((least, most)) { least <= number <= most }
+}
+
+// The low or the high end of a rule, if it's a range for this field and has that end.
+spec fn low_end(rule: Rule, field: Str) -> End? {
+  if rule.range is some(range) and range.part == field { range.low } else { none }
+}
+
+spec fn high_end(rule: Rule, field: Str) -> End? {
+  if rule.range is some(range) and range.part == field { range.high } else { none }
+}
+
+spec fn value_of(end: End) -> Int {
+  end.whole else (i128.parse(end.words) catch _ { 0 })
+}
+
+// Whether a rule lets the field have this number, as far as its range says.
+spec fn permits(rule: Rule, field: Str, number: Int) -> Bool {
+  if low_end(rule, field) is some(end)
+      and (number < value_of(end) or end.is_open and number == value_of(end)) {
+    return false
+  }
+
+  if high_end(rule, field) is some(end)
+      and (number > value_of(end) or end.is_open and number == value_of(end)) {
+    return false
+  }
+
+  true
+}
+
 // Adds the rules of a type, for one of its fields, or for the value itself if `field` is "".
 pub fn Limits.with_rules(take self, rules: [Rule], field: Str) -> Limits {
+  // The limits allow just what every rule does, whatever their order.
+  claim every number: i128 {
+    is_within(result, number)
+      == (is_within(old self, number) and every rule in rules { permits(rule, field, number) })
+  }
+
+  // No limit is made up, and no rule that can't be read is overlooked.
+  claim (result.low is none)
+    == (old @low is none and every rule in rules { low_end(rule, field) is none })
+  claim (result.high is none)
+    == (old @high is none and every rule in rules { high_end(rule, field) is none })
+  claim (result.other_rule is none)
+    == (old @other_rule is none and every rule in rules { rule.range is not none })
+  claim result.sized == old @sized
+
   var limits = take self
-  for rule in rules {
+  for done, rule in rules {
+    invariant every number: i128 {
+      is_within(limits, number)
+        == (is_within(old self, number)
+          and every each in rules[..done] { permits(each, field, number) })
+    }
+
+    invariant (limits.low is none)
+      == (old @low is none and every each in rules[..done] { low_end(each, field) is none })
+    invariant (limits.high is none)
+      == (old @high is none and every each in rules[..done] { high_end(each, field) is none })
+    invariant (limits.other_rule is none)
+      == (old @other_rule is none and every each in rules[..done] { each.range is not none })
+
     range = rule.range else {
       limits.other_rule = rule.source
       continue
@@ -64,6 +130,22 @@ pub type NoWidth = unbounded | hidden_by(Text) | empty
 
 // Returns the lowest and the highest value.
 pub fn Limits.range(self) -> (i128, i128) fails NoWidth {
+  // A width is never guessed: either both limits are stated, or the type is sized and has no rule
+  // that might hide a narrower range.
+  spec is_known =
+    @low is not none and @high is not none or @sized is not none and @other_rule is none
+
+  claim if is_known { succeeds or fails :empty } else { fails :unbounded or fails :hidden_by(_) }
+  claim if fails :empty {
+    every number: i128 { not is_possible(self, number) }
+  }
+
+  claim if succeeds {
+    result.0 <= result.1 and every number: i128 {
+      (result.0 <= number <= result.1) == is_possible(self, number)
+    }
+  }
+
   // A rule such as `a <= 7 and b <= 31` can't be read. To fall back on the 8 bits of a u8 would
   // put every later field in the wrong place, with no warning.
   is_stated = @low is not none and @high is not none
