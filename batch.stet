@@ -2,7 +2,7 @@
 
 import ./field { Field }
 import ./framing { is_frame_of }
-import ./problem { Problem, range_problems }
+import ./problem { Problem, is_offense, range_problems }
 
 // A write to a register of any type, whose values may be out of range.
 pub type Write {
@@ -55,12 +55,23 @@ pub spec fn names_flaws(problems: [WriteProblem], index: Int, write: Write) -> B
   }
 }
 
+// Whether the batch really has this problem, in the write that it names.
+pub spec fn is_real(named: WriteProblem, writes: [Write]) -> Bool {
+  write = writes.get(named.index) else return false
+  named.register == write.register
+    and (write.flaws.has(named.problem) or is_offense(named.problem, write.fields, write.values))
+}
+
 pub fn build(writes: [Write]) -> List<List<u8>> fails BadBatch {
   claim succeeds == every write in writes { is_sound(write) }
   claim if fails bad {
     every index, write in writes {
       names_offenders(bad.problems, index, write) and names_flaws(bad.problems, index, write)
     }
+  }
+
+  claim if fails bad {
+    every each in bad.problems { is_real(each, writes) }
   }
 
   claim if succeeds {
@@ -78,6 +89,7 @@ fn problems_in(writes: [Write]) -> List<WriteProblem> {
   claim result.is_empty() == every write in writes { is_sound(write) }
   claim every index, write in writes { names_offenders(result, index, write) }
   claim every index, write in writes { names_flaws(result, index, write) }
+  claim every each in result { is_real(each, writes) }
 
   var found = List<WriteProblem>()
   for index, write in writes {

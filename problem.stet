@@ -26,6 +26,14 @@ Problem is Shown {
   }
 }
 
+// Whether this names a field whose value is outside its range, with that value and range.
+pub spec fn is_offense(problem: Problem, fields: [Field], values: [i128]) -> Bool {
+  values.size == fields.size and any i, field in fields {
+    not (field.low <= values[i] <= field.high)
+      and problem == :out_of_range(field.name, values[i], field.low, field.high)
+  }
+}
+
 // Names each field whose value is outside its range, in order.
 pub fn range_problems(fields: [Field], values: [i128]) -> List<Problem> {
   require values.size == fields.size
@@ -35,6 +43,8 @@ pub fn range_problems(fields: [Field], values: [i128]) -> List<Problem> {
     field.low <= values[i] <= field.high
       or result.has(:out_of_range(field.name, values[i], field.low, field.high))
   }
+
+  claim every problem in result { is_offense(problem, fields, values) }
 
   var problems = List<Problem>()
   for i, field in fields {

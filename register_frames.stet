@@ -167,7 +167,11 @@ BadReply is Shown {
 // Unpacks a frame, or the reply to one, which on SPI is just as long. What a chip sends during the
 // command and the address means nothing, and nor does its padding, so those are ignored.
 pub fn Register.unpack(self, reply: [u8]) -> R fails BadReply {
+  spec size = 1 + @address.size + (bits_in(fields_of<R>) + 7) / 8
+
   claim never panics
+  claim (fails :wrong_size(_, _)) == (reply.size != size)
+  claim if fails :wrong_size(expected, actual) { expected == size and actual == reply.size }
 
   fields = fields_of<R>
   values = framing.values_in(reply, @address, fields)

@@ -25,6 +25,7 @@ test "a reply of the wrong size is refused" {
   expect control.unpack([]) fails :wrong_size(4, 0)
   expect control.unpack([0, 0, 0]) fails :wrong_size(4, 3)
   expect control.unpack([0, 0, 0, 0, 0]) fails :wrong_size(4, 5)
+  expect trim.unpack([0, 0, 0, 0]) fails :wrong_size(5, 4)
 }
 
 fn complaint<R: register_frames.Record>(register: Register<R>, reply: [u8]) -> Text {
