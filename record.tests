@@ -47,6 +47,8 @@ data NoHigh { gain: Int } where gain >= 0
 data NoLow { gain: Int } where gain <= 31
 data AnySize { gain: Size }
 data AnyWide { gain: i128 }
+data WideNoHigh { gain: i128 } where gain >= 0
+data WideNoLow { gain: i128 } where gain <= 31
 
 test "a number without both limits is refused" {
   expect refusal<NoRange>()
@@ -55,6 +57,8 @@ test "a number without both limits is refused" {
   expect refusal<NoLow>().starts_with("NoLow.gain has no bit width.")
   expect refusal<AnySize>().starts_with("AnySize.gain has no bit width.")
   expect refusal<AnyWide>().starts_with("AnyWide.gain has no bit width.")
+  expect refusal<WideNoHigh>().starts_with("WideNoHigh.gain has no bit width.")
+  expect refusal<WideNoLow>().starts_with("WideNoLow.gain has no bit width.")
 }
 
 type ByPattern = u8 where it is 0..=7
@@ -132,4 +136,13 @@ test "no sized type is taken for its whole width, under a rule that can't be rea
   ] {
     expect message.starts_with("Beside.value has no bit width, since `a or b` isn't a plain range.")
   }
+}
+
+type NamedByte = distinct u8
+type NamedPattern = distinct ByPattern
+
+test "a type keeps what's known of the type beneath it" {
+  expect summary<(Bool, NamedByte)>() == "0 0..=1 in 1, 1 0..=255 in 8"
+  expect refusal<(Bool, NamedPattern)>()
+    .contains("1 has no bit width, since `it is 0..=7` isn't a plain range.")
 }

@@ -1,0 +1,60 @@
+// The proofs' samples have only a few fields, so this tries each place in a long record.
+
+import register_frames { BadBatch, Problem, Register, WriteProblem, build }
+import ./board { Divider, write }
+
+data Dividers {
+  a: Divider,
+  b: Divider,
+  c: Divider,
+  d: Divider,
+  e: Divider,
+  f: Divider,
+  g: Divider,
+  h: Divider,
+  i: Divider,
+  j: Divider,
+  k: Divider,
+  l: Divider,
+  m: Divider,
+  n: Divider,
+  o: Divider,
+  p: Divider,
+  q: Divider,
+  r: Divider,
+  s: Divider,
+  t: Divider,
+}
+
+const dividers = Register<Dividers> { address: [] }
+const names: List<Text> = "a b c d e f g h i j k l m n o p q r s t".words().map(name => copy name)
+
+// The frame that has this value in one field, and zeros in the rest.
+fn frame_with(place: Int, value: Int) -> List<u8> {
+  concat([[write], (u64(value) << (61 - 3 * place)).be_bytes()])
+}
+
+fn named_with(place: Int, value: Int) -> List<(Str, i128)> {
+  List.filled_by(names.size, i => (names[i][..], if i == place { i128(value) } else { 0 }))
+}
+
+test "every field of a long record is sent and read back" {
+  for place in 0..names.size {
+    frame = frame_with(place, 5)
+    expect build([dividers.write_values(write, named_with(place, 5))]) == [frame]
+    expect dividers.frame(write, dividers.unpack(frame)) == frame
+  }
+}
+
+test "every field of a long record is checked, in a batch and in a reply" {
+  for place, name in names {
+    cases: List<(Int, Problem)> = [(3, :forbidden(name, 3)), (6, :out_of_range(name, 6, 0, 5))]
+    for (value, problem) in cases {
+      expected = BadBatch { problems: [WriteProblem { index: 0, register: "Dividers", problem }] }
+      expect build([dividers.write_values(write, named_with(place, value))]) fails bad
+        and bad == expected
+      expect dividers.unpack(frame_with(place, value)) fails :bad_values(found)
+        and found == [problem]
+    }
+  }
+}
