@@ -105,6 +105,7 @@ fn get_number(bytes: [u8], start: Size, field: Field) -> i128 {
   first = i128(get_bit(bytes, start))
   var number = if field.is_signed() { -first } else { first }
   for k in 1..field.width {
+    // The number is what the first k bits spell, so it fits in k bits.
     invariant number == number_at(bytes, start, k, field.is_signed())
     invariant fits(number, k, field.is_signed())
 

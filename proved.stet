@@ -92,7 +92,7 @@ pub fn send_any_names(register: Register<Clocks>, command: u8, named: [(Str, i12
   register.unpack(frames[0])
 }
 
-// With the right names, numbers are refused only if they break a rule.
+// With the right names, numbers are refused exactly when they break a rule.
 pub fn send_numbers(
   register: Register<Clocks>,
   command: u8,
@@ -115,6 +115,7 @@ pub fn send_numbers(
   ])
 }
 
+// Whatever a chip sends, nothing panics, and it's read exactly when its size and values are right.
 pub fn unpack_any_reply(register: Register<Clocks>, reply: [u8]) -> Clocks {
   spec body = reply[min(1 + register.address.size, reply.size)..]
   spec div = number_at(body, 0, 3, false)

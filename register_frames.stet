@@ -86,6 +86,7 @@ pub fn Register.write_values(self, command: u8, named: [(Str, i128)]) -> Write {
 
   var fields = List<Field>(), values = List<i128>(), flaws = List<Problem>()
   for index, field in fields_of<R> {
+    // The claims above hold of the fields so far.
     invariant values.size == fields.size
     invariant every i, each in fields { named.has((each.name, values[i])) }
     invariant every each in fields_of<R>[..index] {
@@ -103,6 +104,7 @@ pub fn Register.write_values(self, command: u8, named: [(Str, i128)]) -> Write {
     spec was_flawless = flaws.is_empty()
     spec before = fields
     for at, (_, value) in given {
+      // This only adds flaws, and a copy of the field for each of its numbers.
       invariant if flaws.is_empty() { was_flawless }
       invariant fields.size == before.size + at and fields[..before.size] == before
       invariant every i in before.size..fields.size { fields[i] == field }
@@ -128,6 +130,7 @@ pub fn Register.write_values(self, command: u8, named: [(Str, i128)]) -> Write {
   Write { register: R.type_name(), command, address: @address, fields, values, flaws }
 }
 
+// Whether the two lists have this field and this value at the same index.
 spec fn is_paired(fields: [Field], values: [i128], field: Field, value: i128) -> Bool {
   any i in 0..min(fields.size, values.size) { fields[i] == field and values[i] == value }
 }

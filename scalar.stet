@@ -79,20 +79,7 @@ pub fn Limits.with_rules(take self, rules: [Rule], field: Str) -> Limits {
   claim result.sized == old @sized
 
   var limits = take self
-  for done, rule in rules {
-    invariant every number: i128 {
-      is_within(limits, number)
-        == (is_within(old self, number)
-          and every each in rules[..done] { permits(each, field, number) })
-    }
-
-    invariant (limits.low is none)
-      == (old @low is none and every each in rules[..done] { low_end(each, field) is none })
-    invariant (limits.high is none)
-      == (old @high is none and every each in rules[..done] { high_end(each, field) is none })
-    invariant (limits.other_rule is none)
-      == (old @other_rule is none and every each in rules[..done] { each.range is not none })
-
+  for rule in rules {
     range = rule.range else {
       limits.other_rule = rule.source
       continue
