@@ -77,6 +77,13 @@ test "every possible reply is refused for just the rules that it breaks" {
   }
 }
 
+data Ratio { top: Mode, bottom: Mode } where top / bottom < 2
+
+test "a reply for which a rule can't be worked out is refused" {
+  expect complaint(Register<Ratio> { address: [] }, [0, 0b001_000_00])
+    == "in the reply, the fields break the rule `top / bottom < 2`"
+}
+
 // A type's claims come after its `where` in the list of its rules.
 type Pins { input: Mode, output: Mode } where input != 0
   claim @input != @output
