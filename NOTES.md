@@ -5,6 +5,7 @@
 - **How wide is an address?** The spec doesn't say, so it's given as bytes, as many as the chip takes.
 - **Where does the padding go?** Here it follows the last field, in the low bits of the last byte. For a chip that wants it first, begin the record with a reserved field.
 - **How does a value outside its range get into a batch?** A record can't hold one, since its own range rule forbids it. So a write can also be made from names and plain numbers, and those are what a batch refuses.
+- **What if a type's rule calls a function that panics on a reply?** Then `unpack` panics, despite rule 6, and so does `write_values` on such numbers. The panic is in the user's own code, and a package can't catch it without a grant for tasks, so README.md warns of it. A rule that's written in the `where` itself, such as `a / b < 2`, just counts as broken when it can't be worked out.
 
 ## Rules that must always hold
 1. Unpacking a frame that was built from a record gives me that record.

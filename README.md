@@ -68,8 +68,22 @@ For any list of fields, and any values:
 - A field's width is the fewest bits, at least one, that hold its range.
 - A frame has the command, the address, and each value in its own bits, in order and most significant bit first. After the address, it's as long as the sum of the widths rounded up to whole bytes, and its padding is zero.
 - Unpacking a frame gives the values that it was built from.
-- A batch gives frames exactly when every value is in range and no write has another problem. If it's refused, every value that's out of range is named with its field.
+- `build` gives a frame for each write, however many there are, exactly when every value is in range and no write has another problem. If it refuses a batch, it names every value that's out of range with its field, and each write's other problems, and nothing else.
+- `read_request` has the whole command and address, and then as many zero bytes as the fields take.
 
-The step between a record and those lists is generic. For one sample record (proved.stet), it's proved that the frame has the expected bits, and that unpacking it returns the record. For other types that step is only tested: reading their ranges, refusing a type that lacks a width, and turning records into numbers and back. That a record's numbers are in their ranges is also checked on every call.
+For any list of rules:
+- A field's range is just what its range rules and its sized type all allow, in whatever order the rules come.
+- It has a width exactly when some value is in that range, and either both limits are stated, or its type is sized and every rule is a plain range. For an unsigned type, the low limit of 0 counts as stated.
 
-These are only tested as well: matching names to fields in `write_values`, rules that aren't ranges, which replies are refused for their values, `read_request`, and the wording of errors.
+Those proofs stop at the lists. The step from a record type to them is generic, and is proved only for the four sample records in proved.stet, with any command, address and values:
+- Three samples have every integer type between them, a Bool, and a refined and a distinct type. `frame` gives bits that were worked out by hand, unpacking them returns the record, and neither call panics. For one of them, a record also comes back from `write` and `build`.
+- The fourth has rules that aren't ranges, on its fields' types and between its fields. No reply makes `unpack` panic, and one is accepted exactly when it has the right size and its values keep every rule.
+- For that sample, no names or numbers make `write_values` panic. A write is only built if each field is given a number by its exact name, no name is left over, and the numbers keep every rule. Its frame then has those numbers. For one order of the names, it's also proved that all such numbers are accepted.
+
+## What's only tested
+- All of that generic step for other types, including a record of 20 fields.
+- Finding a field's rules, on its record, its type and the types beneath that, and knowing the limits of each sized type. So it's only tested that a type without a width stops the build, and so does one that skips a field or doesn't lend its fields.
+- That a name is refused when it's repeated with the same number.
+- Which problem is named for a bad name, a broken rule or a reply's bad value, the order of problems, and the wording of errors.
+
+`frame` checks on every call that a record's numbers are in their ranges, and would panic if they weren't. Nothing checks a function of your own that a rule calls. It runs on whatever is in a reply or given to `write_values`, so have it return false for what it can't handle: if it panics, so does that call.
