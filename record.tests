@@ -92,8 +92,24 @@ expect summary<TightFirst>() == "trim -4..=3 in 3"
 expect summary<TightLast>() == "trim -4..=3 in 3"
 expect summary<TightType>() == "mode 0..=7 in 3"
 
-data PastSize { a: u8, b: i8 } where -1 <= a <= 1000, -1000 <= b <= 1000
-expect summary<PastSize>() == "a 0..=255 in 8, b -128..=127 in 8"
+data Reading { level: i16, is_ready: Bool } where 0 <= level <= 65535
+data Offset { trim: u16 } where -2048 <= trim <= 2047
+data Sample { level: u8 } where level <= 1023
+data Step { step: Size } where -8 <= step <= 7
+data PastBothEnds { trim: i8 } where -1000 <= trim <= 1000
+
+test "a range isn't cut down to what its field's type can hold" {
+  expect refusal<Reading>()
+    == "Reading.level has no bit width, since its range has values that its type can't hold. Give it a type that holds them all, such as `Int`."
+  expect refusal<Offset>().starts_with("Offset.trim has no bit width, since its range has values")
+  expect refusal<Sample>().starts_with("Sample.level has no bit width, since its range has values")
+  expect refusal<Step>().starts_with("Step.step has no bit width, since its range has values")
+  expect refusal<PastBothEnds>()
+    .starts_with("PastBothEnds.trim has no bit width, since its range has values")
+}
+
+data WholeType { a: u8, b: i8 } where -1 < a < 256, -128 <= b < 128
+expect summary<WholeType>() == "a 0..=255 in 8, b -128..=127 in 8"
 
 // A sized type supplies the limit that isn't stated, as long as every rule can be read.
 data HalfStated { a: i8, b: i8, c: u8 } where a <= 7, b >= -8, c >= 1
