@@ -133,6 +133,9 @@ pub fn Limits.range(self) -> (i128, i128) fails NoWidth {
     }
   }
 
+  // The chip gets the bits that the rules declare, whatever type holds the value.
+  claim if succeeds { result == (@low else result.0, @high else result.1) }
+
   // A rule such as `a <= 7 and b <= 31` can't be read. To fall back on the 8 bits of a u8 would
   // put every later field in the wrong place, with no warning.
   is_stated = @low is not none and @high is not none
