@@ -5,6 +5,7 @@
 - **How wide is an address?** The spec doesn't say, so it's given as bytes, as many as the chip takes.
 - **Where does the padding go?** Here it follows the last field, in the low bits of the last byte. For a chip that wants it first, begin the record with a reserved field.
 - **How does a value outside its range get into a batch?** A record can't hold one, since its own range rule forbids it. So a write can also be made from names and plain numbers, and those are what a batch refuses.
+- **What if a range rule allows more than its field's type can hold,** as in `i16 where 0 <= it <= 65535`? The rule and the type give different widths, so here the type is refused. The alternative is to take the rule's width, and refuse only the values that don't fit.
 - **What if a type's rule calls a function that panics on a reply?** Then `unpack` panics, despite rule 6, and so does `write_values` on such numbers. The panic is in the user's own code, and a package can't catch it without a grant for tasks, so README.md warns of it. A rule that's written in the `where` itself, such as `a / b < 2`, just counts as broken when it can't be worked out.
 
 ## Rules that must always hold
@@ -18,7 +19,7 @@
 ## Other rules
 - Where several range rules apply to a field, its range is what they all allow, and its width comes from that.
 - A range of a single value, such as `it == 0`, takes at least one bit.
-- `Size` has no width by itself, like `Int`, though it has a limit of 2^56.
+- `Size` has no width by itself, like `Int`, though it has a limit of 2^56. So a rule may reach past the top of either, or the bottom of an `Int`. The field has the rule's width, and a value that the type can't hold is forbidden.
 - A tuple can be a register, and its fields are named by their positions.
 - A reply whose values are bad names its out-of-range fields first. The record's own rules are only tried once every field is fine, and only the first that's broken is named.
 - A type whose line for `Record` has a `skip` is refused, since that field wouldn't come back from its frame.

@@ -56,7 +56,8 @@ A field takes the fewest bits that hold all of its range. The range can be on th
 | `Int where 1 <= it <= 1000` | 10. A value is sent as it is, and not as an offset from the lowest. |
 | `Int where -8 <= it <= 7` | 4, in two's complement |
 | `u8`, `u16`, `u32`, `u64`, `i8`, `i16` or `i32` | As its name says |
-| An integer with no range or half of one, a float, or anything else | The program isn't built, and the error names the field. |
+| A range that its type can't hold, as in `i16 where 0 <= it <= 65535` | The program isn't built, since the rule and the type give different widths. |
+| An `Int` or an `i128` that lacks either limit, a `Size` with no high limit, a float, or anything that's neither an integer nor a Bool | The program isn't built, and the error names the field. |
 
 - **Narrowing a range can narrow the field.** If the data sheet gives a field five bits but allows only 0 to 10, write `where 0 <= it <= 31, it is 0..=10`. Rules that aren't plain ranges are enforced, but don't change a width.
 - **Put commas between ranges.** `mode <= 7 and gain <= 31` can't be read as a range. A `u8` under such a rule is refused until it has a range of its own, so that it isn't taken for 8 bits by mistake.
@@ -72,8 +73,8 @@ For any list of fields, and any values:
 - `read_request` has the whole command and address, and then as many zero bytes as the fields take.
 
 For any list of rules:
-- A field's range is just what its range rules and its sized type all allow, in whatever order the rules come.
-- It has a width exactly when some value is in that range, and either both limits are stated, or its type is sized and every rule is a plain range. For an unsigned type, the low limit of 0 counts as stated.
+- A field's range is just what its range rules all allow, in whatever order they come. Its type supplies a limit that they don't state, and never changes one that they do.
+- It has a width exactly when some value is in that range, its type's size and sign allow all of it, and either both limits are stated, or its type is sized and every rule is a plain range. For an unsigned type, the low limit of 0 counts as stated.
 
 Those proofs stop at the lists. The step from a record type to them is generic, and is proved only for the four sample records in proved.stet, with any command, address and values:
 - Three samples have every integer type between them, a Bool, and a refined and a distinct type. `frame` gives bits that were worked out by hand, unpacking them returns the record, and neither call panics. For one of them, a record also comes back from `write` and `build`.
@@ -82,7 +83,7 @@ Those proofs stop at the lists. The step from a record type to them is generic, 
 
 ## What's only tested
 - All of that generic step for other types, including a record of 20 fields.
-- Finding a field's rules, on its record, its type and the types beneath that, and knowing the limits of each sized type. So it's only tested that a type without a width stops the build, and so does one that skips a field or doesn't lend its fields.
+- Finding a field's rules, on its record, its type and the types beneath that, and knowing the size and sign of each type. So it's only tested that a type without a width stops the build, and so does one that skips a field or doesn't lend its fields.
 - That a name is refused when it's repeated with the same number.
 - Which problem is named for a bad name, a broken rule or a reply's bad value, the order of problems, and the wording of errors.
 

@@ -85,6 +85,7 @@ fn explain(record: Str, field: Str, reason: NoWidth) -> Text {
     :unbounded => "{record}.{field} has no bit width. {advice}"
     :hidden_by(rule) =>
       "{record}.{field} has no bit width, since `{rule}` isn't a plain range. {advice}"
+    :beyond_type => "{record}.{field} has no bit width, since its range has values that its type can't hold. Give it a type that holds them all, such as `Int`."
     :empty => "{record}.{field} has no bit width, since no value is in its range."
   }
 }

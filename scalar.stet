@@ -19,6 +19,9 @@ pub type Limits {
   // This is the range of a type such as u8, whose name gives a width.
   sized: (i128, i128)? = none,
 
+  // Its type has no negative values, so its rules needn't state a low limit.
+  is_unsigned: Bool = false,
+
   // This is the source of a rule that isn't a plain range.
   other_rule: Text? = none,
 }
@@ -28,9 +31,14 @@ spec fn is_within(limits: Limits, number: Int) -> Bool {
   (limits.low else number) <= number <= (limits.high else number)
 }
 
-// Whether it's also one that the field's sized type can hold, if it has one.
+// Whether the field's type can hold a number, as far as its size and sign say.
+spec fn is_held(limits: Limits, number: Int) -> Bool {
+  if limits.is_unsigned and number < 0 { return false }
+  if limits.sized is some((least, most)) { least <= number <= most } else { true }
+}
+
 spec fn is_possible(limits: Limits, number: Int) -> Bool {
-  is_within(limits, number) and if limits.sized is some((least, most)) { least <= number <= most }
+  is_within(limits, number) and is_held(limits, number)
 }
 
 // The low or the high end of a rule, if it's a range for this field and has that end.
@@ -76,7 +84,7 @@ pub fn Limits.with_rules(take self, rules: [Rule], field: Str) -> Limits {
     == (old @high is none and every rule in rules { high_end(rule, field) is none })
   claim (result.other_rule is none)
     == (old @other_rule is none and every rule in rules { rule.range is not none })
-  claim result.sized == old @sized
+  claim result.sized == old @sized and result.is_unsigned == old @is_unsigned
 
   var limits = take self
   for rule in rules {
@@ -113,16 +121,20 @@ fn last_inside(end: End, inward: i128) -> i128 {
 }
 
 // Why a field has no width.
-pub type NoWidth = unbounded | hidden_by(Text) | empty
+pub type NoWidth = unbounded | hidden_by(Text) | beyond_type | empty
 
 // Returns the lowest and the highest value.
 pub fn Limits.range(self) -> (i128, i128) fails NoWidth {
   // A width is never guessed: either both limits are stated, or the type is sized and has no rule
   // that might hide a narrower range.
-  spec is_known =
-    @low is not none and @high is not none or @sized is not none and @other_rule is none
+  spec is_known = (@low is not none or @is_unsigned) and @high is not none
+    or @sized is not none and @other_rule is none
 
-  claim if is_known { succeeds or fails :empty } else { fails :unbounded or fails :hidden_by(_) }
+  claim is_known == not (fails :unbounded or fails :hidden_by(_))
+  claim if fails :beyond_type {
+    @low is some(low) and not is_held(self, low) or @high is some(high) and not is_held(self, high)
+  }
+
   claim if fails :empty {
     every number: i128 { not is_possible(self, number) }
   }
@@ -138,18 +150,21 @@ pub fn Limits.range(self) -> (i128, i128) fails NoWidth {
 
   // A rule such as `a <= 7 and b <= 31` can't be read. To fall back on the 8 bits of a u8 would
   // put every later field in the wrong place, with no warning.
-  is_stated = @low is not none and @high is not none
+  is_stated = (@low is not none or @is_unsigned) and @high is not none
   if not is_stated and @other_rule is some(rule) { fail :hidden_by(rule) }
   if not is_stated and @sized is none { fail :unbounded }
 
-  (least, most) = @sized else (i128.min_value(), i128.max_value())
-  low = max(@low else least, least)
-  high = min(@high else most, most)
+  (bottom, most) = @sized else (i128.min_value(), i128.max_value())
+  least = if @is_unsigned { max(bottom, 0) } else { bottom }
+  (low, high) = (@low else least, @high else most)
   if low > high { fail :empty }
+
+  // To cut the range down to its type would change the width, and so move every later field.
+  if low < least or high > most { fail :beyond_type }
   (low, high)
 }
 
-fn unsigned(most: i128) -> Limits { Limits { low: 0, sized: (0, most) } }
+fn unsigned(most: i128) -> Limits { Limits { sized: (0, most), is_unsigned: true } }
 
 fn signed(most: i32) -> Limits { Limits { sized: (-i128(most) - 1, i128(most)) } }
 
@@ -173,7 +188,7 @@ Int is Scalar {
 }
 
 Size is Scalar {
-  fn limits() -> Limits { Limits { low: 0 } }
+  fn limits() -> Limits { Limits { is_unsigned: true } }
   fn to_number(self) -> i128 { self }
   fn from_number(number: i128) -> Size? { Size.of(number) }
 }
