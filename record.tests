@@ -61,6 +61,9 @@ test "a number without both limits is refused" {
   expect refusal<WideNoLow>().starts_with("WideNoLow.gain has no bit width.")
 }
 
+expect refusal<(Bool, Int)>()
+  == "tuple.1 has no bit width. Give it a type whose range has both ends, in a condition of its own, as in `0 <= it <= 7`."
+
 type ByPattern = u8 where it is 0..=7
 
 data Joined { mode: u8, gain: u8 } where mode <= 7 and gain <= 31

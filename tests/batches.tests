@@ -45,6 +45,12 @@ test "every offending field in a batch is named with its value" {
     ].join("; ")
 }
 
+test "a tuple is called that, and its fields go by their positions" {
+  pair = register_frames.Register<(u8, Bool)> { address: [] }
+  expect complaint([pair.write_values(write, [("1", 2), ("0", 255)])])
+    == "write 0 (tuple): 1 = 2 is outside 0..=1"
+}
+
 test "a value whose low bits would fit is still refused" {
   gain = each(i128(32), -32, 1 << 64, i128.min_value(), i128.max_value())
   expect complaint([control.write_values(write, [("mode", 0), ("gain", gain), ("enable", 0)])])
