@@ -47,6 +47,23 @@ expect_refused 'data Control { enable: Bool, gain: F64 }' 'the part `gain` is an
 expect_refused 'data Control { enable: Bool, gain: Gain? }' \
   "A register's field has to be a Bool, or an integer with a range"
 
+# The error for a missing width names the field, and the condition that it advises gives it one.
+expect_advice_works() {
+  expect_refused "$1" "refused: $2 has no bit width"
+  advice=$(sed -n 's/.*as in `\(.*\)`\.$/\1/p' build.log)
+  expect_built "$(printf "$3" "$advice")"
+}
+
+expect_advice_works 'data Control { gain: Gain, mode: Int }' Control.mode \
+  'data Control { gain: Gain, mode: Int } where %s'
+expect_advice_works 'data Control { gain: Gain, mode: u8 } where mode is 0..=7' Control.mode \
+  'data Control { gain: Gain, mode: u8 } where mode is 0..=7, %s'
+expect_advice_works 'type Control = (Gain, Int)' tuple.1 \
+  'type Mode = Int where %s\ntype Control = (Gain, Mode)'
+expect_advice_works 'type Mode = u8 where it is 0..=7
+type Control = (Gain, Mode)' tuple.1 \
+  'type Mode = u8 where it is 0..=7, %s\ntype Control = (Gain, Mode)'
+
 # The error for private fields gives the line to write, and that line works.
 private='type Control { enable: Bool, gain: Gain }'
 lending='Control is register_frames.Record { may read, build }'
