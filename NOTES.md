@@ -20,6 +20,7 @@
 - Where several range rules apply to a field, its range is what they all allow, and its width comes from that.
 - A range of a single value, such as `it == 0`, takes at least one bit.
 - `Size` has no width by itself, like `Int`, though it has a limit of 2^56. So a rule may reach past the top of either, or the bottom of an `Int`. The field has the rule's width, and a value that the type can't hold is forbidden.
-- A tuple can be a register, and its fields are named by their positions.
+- A tuple can be a register. Errors call it `tuple`, and its fields are named by their positions.
+- A refined or distinct type over a record, such as `Control where it.mode <= 3`, isn't a record itself, and is refused.
 - A reply whose values are bad names its out-of-range fields first. The record's own rules are only tried once every field is fine, and only the first that's broken is named.
 - A type whose line for `Record` has a `skip` is refused, since that field wouldn't come back from its frame.

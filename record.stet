@@ -21,7 +21,9 @@ pub trait Record: Owned reads, builds {
 }
 
 every record of Scalar is Record {
-  fn type_name() -> Text { Self.facts.name }
+  fn type_name() -> Text {
+    if Self.facts.is_tuple { "tuple" } else { Self.facts.name }
+  }
 
   fn read_fields() -> List<Field> fails Refused {
     // A skipped field would need no width, and would be lost between a frame and its record.
@@ -35,7 +37,8 @@ every record of Scalar is Record {
     for part<F> in Self {
       name: Text = if Self.facts.is_tuple { "{part.index}" } else { part.name }
       (low, high) = F.limits().with_rules(Self.facts.rules, part.name).range() catch reason {
-        fail Refused { message: explain(Self.facts.name, name, reason), at: part.place }
+        message = explain(Self.type_name(), name, Self.facts.is_tuple, reason)
+        fail Refused { message, at: part.place }
       }
 
       fields.push(Field.new(name, low, high))
@@ -79,8 +82,14 @@ fn accepted<F: Scalar>(numbers: [i128], index: Int) -> F {
   F.from_number(number) else panic("the field accepts its number")
 }
 
-fn explain(record: Str, field: Str, reason: NoWidth) -> Text {
-  advice = "Give it a range with both ends, in a condition of its own, as in `0 <= {field} <= 7`."
+fn explain(record: Str, field: Str, is_tuple: Bool, reason: NoWidth) -> Text {
+  // A tuple has no rules of its own, so the range has to go on the field's type.
+  advice: Text = if is_tuple {
+    "Give it a type whose range has both ends, in a condition of its own, as in `0 <= it <= 7`."
+  } else {
+    "Give it a range with both ends, in a condition of its own, as in `0 <= {field} <= 7`."
+  }
+
   match reason {
     :unbounded => "{record}.{field} has no bit width. {advice}"
     :hidden_by(rule) =>
