@@ -6,7 +6,7 @@
 - **Where does the padding go?** Here it follows the last field, in the low bits of the last byte. For a chip that wants it first, begin the record with a reserved field.
 - **How does a value outside its range get into a batch?** A record can't hold one, since its own range rule forbids it. So a write can also be made from names and plain numbers, and those are what a batch refuses.
 - **What if a range rule allows more than its field's type can hold,** as in `i16 where 0 <= it <= 65535`? The rule and the type give different widths, so here the type is refused. The alternative is to take the rule's width, and refuse only the values that don't fit.
-- **What if a type's rule calls a function that panics on a reply?** Then `unpack` panics, despite rule 6, and so does `write_values` on such numbers. The panic is in the user's own code, and a package can't catch it without a grant for tasks, so README.md warns of it. A rule that's written in the `where` itself, such as `a / b < 2`, just counts as broken when it can't be worked out.
+- **What if a type's rule panics on a reply?** It can inside any function that it calls, even one of Stet's such as `pow`, and inside a closure, an `every` or an `any`. Then `unpack` panics, despite rule 6, and so does `write_values` on such numbers. README.md says how a user can rule that out. The alternative is to run the rules in a task of their own, for which every program would have to grant the package tasks.
 
 ## Rules that must always hold
 1. Unpacking a frame that was built from a record gives me that record.

@@ -87,4 +87,6 @@ Those proofs stop at the lists. The step from a record type to them is generic, 
 - That a name is refused when it's repeated with the same number.
 - Which problem is named for a bad name, a broken rule or a reply's bad value, the order of problems, and the wording of errors.
 
-`frame` checks on every call that a record's numbers are in their ranges, and would panic if they weren't. Nothing checks a function of your own that a rule calls. It runs on whatever is in a reply or given to `write_values`, so have it return false for what it can't handle: if it panics, so does that call.
+`frame` checks on every call that a record's numbers are in their ranges, and would panic if they weren't.
+
+**Your own rules can panic.** They run on whatever is in a reply or given to `write_values`. A plain condition that can't be worked out, such as `a / b < 2` when b is 0, just counts as broken. But a panic inside a function that the rule calls, whether it's yours or Stet's, as in `a.pow(b) <= 1000`, or inside a closure, an `every` or an `any`, is a panic of `unpack` or `write_values`. Write `must not panic` at the top of your program, and `stet prove` will point out such a rule.
