@@ -171,3 +171,16 @@ test "a rule that isn't a range limits a field without narrowing it" {
   expect complaint([output.write_values(write, [("level", 11), ("reserved", 0)])])
     == "write 0 (Output): level = 11 is forbidden by its type"
 }
+
+data OnTypes { level: Level, gain: Level }
+
+data OnRecord { level: Int, gain: Int }
+  where 0 <= level <= 31, level is 0..=10, 0 <= gain <= 31, gain is 0..=10
+
+test "such a rule names its field and value only if it's on the field's type" {
+  named = [("level", i128(11)), ("gain", 21)]
+  expect problems_of(register_frames.Register<OnTypes> { address: [] }.write_values(write, named))
+    == [:forbidden("level", 11), :forbidden("gain", 21)]
+  expect problems_of(register_frames.Register<OnRecord> { address: [] }.write_values(write, named))
+    == [:broken_rule("level is 0..=10")]
+}
