@@ -107,6 +107,20 @@ test "a name has to match exactly" {
     == [:missing_field("gain"), :unknown_field(name)]
 }
 
+data Filter { low_pass_cutoff_for_channel_1: u8, low_pass_cutoff_for_channel_2: u8 }
+
+test "long names that differ only at the end are told apart" {
+  filter = register_frames.Register<Filter> { address: [] }
+  named = [("low_pass_cutoff_for_channel_2", i128(2)), ("low_pass_cutoff_for_channel_1", 1)]
+  expect build([filter.write_values(write, named)]) == [[write, 1, 2]]
+}
+
+test "each of a repeated field's numbers is checked" {
+  one = taps.write_values(write, [("gain", 0), ("tap", 1), ("tap", 3), ("tap", 6), ("gain2", 0)])
+  expect problems_of(one)
+    == [:out_of_range("tap", 6, 0, 5), :repeated_field("tap"), :forbidden("tap", 3)]
+}
+
 // Taps has no field with the last of these names.
 type Name = gain | tap | gain2 | tap2
 

@@ -24,7 +24,7 @@ data Dividers {
   r: Divider,
   s: Divider,
   t: Divider,
-}
+} where a + t < 10
 
 const dividers = Register<Dividers> { address: [] }
 const names: List<Text> = "a b c d e f g h i j k l m n o p q r s t".words().map(name => copy name)
@@ -57,4 +57,21 @@ test "every field of a long record is checked, in a batch and in a reply" {
         and found == [problem]
     }
   }
+}
+
+test "a long record keeps its own rule" {
+  var named = named_with(0, 5)
+  named[19].1 = 5
+  expect build([dividers.write_values(write, named)]) fails bad
+    and "{bad}" == "write 0 (Dividers): the fields break the rule `a + t < 10`"
+  expect dividers.unpack([write, 0b101_00000, 0, 0, 0, 0, 0, 0, 0b0_101_0000]) fails bad_reply
+    and "{bad_reply}" == "in the reply, the fields break the rule `a + t < 10`"
+}
+
+test "when every field is out of range, the error's text names them all" {
+  offenses = names.map(name => "{name} = 7 is outside 0..=5")
+  expect build([dividers.write_values(write, names.map(name => (name[..], i128(7))))]) fails bad
+    and "{bad}" == offenses.map(offense => "write 0 (Dividers): {offense}").join("; ")
+  expect dividers.unpack([0xff; 9]) fails bad_reply
+    and "{bad_reply}" == "in the reply, {offenses.join("; ")}"
 }
