@@ -56,7 +56,7 @@ A field takes the fewest bits that hold all of its range. The range can be on th
 | `Int where 1 <= it <= 1000` | 10. A value is sent as it is, and not as an offset from the lowest. |
 | `Int where -8 <= it <= 7` | 4, in two's complement |
 | `u8`, `u16`, `u32`, `u64`, `i8`, `i16` or `i32` | As its name says |
-| A range that its type can't hold, as in `i16 where 0 <= it <= 65535` | The program isn't built, since the rule and the type give different widths. |
+| A range that reaches past one of those types, as in `i16 where 0 <= it <= 65535`, or below 0 on a `Size` | The program isn't built, since the rule and the type give different widths. |
 | An `Int` or an `i128` that lacks either limit, a `Size` with no high limit, a float, or anything that's neither an integer nor a Bool | The program isn't built, and the error names the field. |
 
 - **Narrowing a range can narrow the field.** If the data sheet gives a field five bits but allows only 0 to 10, write `where 0 <= it <= 31, it is 0..=10`. Rules that aren't plain ranges are enforced, but don't change a width.
