@@ -1,7 +1,7 @@
 // What a user is told when a record's own rule is broken.
 
 import register_frames { Record, Register, build }
-import ./board { write }
+import ./board { Channel, Wide, write }
 
 fn batch_complaint<R: Record>(register: Register<R>, named: [(Str, i128)]) -> Text {
   _ = build([register.write_values(write, named)]) catch e { return "{e}" }
@@ -43,4 +43,43 @@ const window = Register<Window> { address: [0x30] }
 test "a negative number is shown with its sign" {
   expect reply_complaint(window, [0xff, 0xff, 0x14, 0xfd])
     == "in the reply, the fields break the rule `low <= high` (low = 20, high = -3)"
+}
+
+type Serial = u64 where it <= 0xffff_ffff_ffff_ffff
+type Step = i8 where -128 <= it <= 127
+
+// These two have the same bits, so a frame of the first can break the rules of the second.
+data Loose { wide: Wide, flag: Bool, serial: Serial, channel: Channel, step: Step }
+
+data Strict { wide: Wide, flag: Bool, serial: Serial, channel: Channel, step: Step }
+  where flag or step < 0, wide < serial, step != 0
+
+test "any refusal has a rule that's broken, and each value as it came" (given: Loose, turn: u8) {
+  named: List<(Str, i128)> = [
+    ("wide", given.wide),
+    ("flag", if given.flag { 1 } else { 0 }),
+    ("serial", given.serial),
+    ("channel", u8(given.channel)),
+    ("step", given.step),
+  ]
+
+  strict = Register<Strict> { address: [0x50] }
+  start = Int(turn) % named.size
+  in_batch = batch_complaint(strict, named[start..] + named[..start])
+  in_reply = reply_complaint(strict, Register<Loose> { address: [0x50] }.frame(write, given))
+
+  rules = [
+    ("flag or step < 0", given.flag or given.step < 0),
+    ("wide < serial", given.wide < given.serial),
+    ("step != 0", given.step != 0),
+  ]
+
+  (rule, _) = rules.first_where(((_, holds)) => not holds) else {
+    expect in_batch == "accepted" and in_reply == "accepted"
+    return
+  }
+
+  values = named.map(((name, number)) => "{name} = {number}").join(", ")
+  expect in_batch == "write 0 (Strict): the fields break the rule `{rule}` ({values})"
+  expect in_reply == "in the reply, the fields break the rule `{rule}` ({values})"
 }
