@@ -5,7 +5,6 @@
 - **How wide is an address?** The spec doesn't say, so it's given as bytes, as many as the chip takes.
 - **Where does the padding go?** Here it follows the last field, in the low bits of the last byte. For a chip that wants it first, begin the record with a reserved field.
 - **How does a value outside its range get into a batch?** A record can't hold one, since its own range rule forbids it. So a write can also be made from names and plain numbers, and those are what a batch refuses.
-- **Is a pattern on the record, such as `level is 0..=10`, a field's range?** Here it isn't, since Stet doesn't say which field such a rule is about. A batch that breaks it is refused, but only the first such rule is named, and not each field with its value as in rule 4. On the field's type, the same rule does name them. The alternative is to list all of the write's values beside the rule.
 - **What if a range rule allows more than its field's type can hold,** as in `i16 where 0 <= it <= 65535`? The rule and the type give different widths, so here the type is refused. The alternative is to take the rule's width, and refuse only the values that don't fit.
 - **What if a type's rule panics on a reply?** It can inside any function that it calls, even one of Stet's such as `pow`, and inside a closure, an `every` or an `any`. Then `unpack` panics, despite rule 6, and so does `write_values` on such numbers. README.md says how a user can rule that out. The alternative is to run the rules in a task of their own, for which every program would have to grant the package tasks.
 
@@ -16,8 +15,10 @@
 4. If any value in my batch is outside its field's range, no frame is built, and every offending field is named with its value.
 5. A type with a numeric field that lacks a width is refused. A width is never guessed.
 6. A reply never gives me a record that breaks its type's rules, and never crashes my program.
+7. When a batch or a reply is refused for a rule of the record, I'm told a rule that's really broken, and every field's value just as I gave it or the chip sent it.
 
 ## Other rules
+- A pattern on the record, such as `level is 0..=10`, isn't a field's range. Like the record's other rules, it's tried once every field is fine by itself. The first that's broken is named, and then every field with its number, in declared order. A Bool's number is 0 or 1.
 - Where several range rules apply to a field, its range is what they all allow, and its width comes from that.
 - A range of a single value, such as `it == 0`, takes at least one bit.
 - `Size` has no width by itself, like `Int`, though it has a limit of 2^56. So a rule may reach past the top of either, or the bottom of an `Int`. The field has the rule's width, and a value that the type can't hold is forbidden.

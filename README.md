@@ -60,7 +60,7 @@ A field takes the fewest bits that hold all of its range. The range can be on th
 | An `Int` or an `i128` that lacks either limit, a `Size` with no high limit, a float, or anything that's neither an integer nor a Bool | The program isn't built, and the error names the field. |
 
 - **Narrowing a range can narrow the field.** If the data sheet gives a field five bits but allows only 0 to 10, write `where 0 <= it <= 31, it is 0..=10`. Rules that aren't plain ranges are enforced, but don't change a width.
-- **Put such a rule on the field's type,** so that every value that breaks it is named. Of a record's own rules that aren't plain ranges, only the first that's broken is named, without any values, and only once every field is fine by itself.
+- **Put such a rule on the field's type,** so that every value that breaks it is named. A record's own rules that aren't plain ranges are only tried once every field is fine by itself. The first that's broken is named, and then every field with its number, in declared order: ``the fields break the rule `low <= high` (low = 20, high = -3)``. A program can read those from the problem, which is `:broken_rule(rule, values)` with a `(name, number)` pair for each field.
 - **Put commas between ranges.** `mode <= 7 and gain <= 31` can't be read as a range. A `u8` under such a rule is refused until it has a range of its own, so that it isn't taken for 8 bits by mistake.
 - **Reserved bits** are a field like any other, which you can give a default of 0.
 - **A record that's declared with `type`** has to lend its fields, unless they're all `pub`, even if it never leaves its module: `Control is register_frames.Record { may read, build }`. Begin that line with `pub` if other modules use it as a register. A `data` record needs no such line.

@@ -6,8 +6,9 @@ pub type Problem =
   | out_of_range(field: Text, value: i128, low: i128, high: i128)
   // The value is in range, but another rule of the field's type forbids it.
   | forbidden(field: Text, value: i128)
-  // Each field is fine by itself, but the record breaks the rule with this source.
-  | broken_rule(Text)
+  // Each field is fine by itself, but the record breaks the rule with this source, and none before
+  // it. `values` has every field's name and number, in declared order.
+  | broken_rule(rule: Text, values: List<(Text, i128)>)
   // These three are about the names of values that weren't given as a record.
   | missing_field(Text)
   | repeated_field(Text)
@@ -18,7 +19,10 @@ Problem is Shown {
     match self {
       :out_of_range(field, value, low, high) => "{field} = {value} is outside {low}..={high}"
       :forbidden(field, value) => "{field} = {value} is forbidden by its type"
-      :broken_rule(rule) => "the fields break the rule `{rule}`"
+      :broken_rule(rule, values) => {
+        listed = values.map(((field, value)) => "{field} = {value}").join(", ")
+        "the fields break the rule `{rule}` ({listed})"
+      }
       :missing_field(field) => "{field} has no value"
       :repeated_field(field) => "{field} has more than one value"
       :unknown_field(field) => "there's no field named {field}"

@@ -64,7 +64,9 @@ every record of Scalar is Record {
   fn from_numbers(numbers: [i128]) -> Self fails Problem {
     Self { for part<F> => accepted<F>(numbers, part.index) } catch unmet {
       rule = Self.facts.rules.get(unmet.rule) else panic("a rule that's unmet is listed")
-      fail Problem.broken_rule(rule.source)
+      var values = List<(Text, i128)>()
+      for index, field in fields_of<Self> { values.push((field.name, number_for(numbers, index))) }
+      fail Problem.broken_rule(rule.source, values)
     }
   }
 }
@@ -78,8 +80,11 @@ pub fn is_forbidden<R: Record>(index: Int, field: Field, value: i128) -> Bool {
 }
 
 fn accepted<F: Scalar>(numbers: [i128], index: Int) -> F {
-  number = numbers.get(index) else panic("there's a number for each field")
-  F.from_number(number) else panic("the field accepts its number")
+  F.from_number(number_for(numbers, index)) else panic("the field accepts its number")
+}
+
+fn number_for(numbers: [i128], index: Int) -> i128 {
+  numbers.get(index) else panic("there's a number for each field")
 }
 
 fn explain(record: Str, field: Str, is_tuple: Bool, reason: NoWidth) -> Text {

@@ -81,7 +81,7 @@ test "a batch keeps the rules that aren't ranges" {
     == [
       "write 0 (Window): low = 9 is outside 0..=7",
       "write 0 (Window): divider = 3 is forbidden by its type",
-      "write 1 (Window): the fields break the rule `low <= high`",
+      "write 1 (Window): the fields break the rule `low <= high` (divider = 0, low = 2, high = 1)",
     ].join("; ")
 }
 
@@ -191,10 +191,10 @@ data OnTypes { level: Level, gain: Level }
 data OnRecord { level: Int, gain: Int }
   where 0 <= level <= 31, level is 0..=10, 0 <= gain <= 31, gain is 0..=10
 
-test "such a rule names its field and value only if it's on the field's type" {
+test "such a rule names each offender on a field's type, and lists every field on the record" {
   named = [("level", i128(11)), ("gain", 21)]
   expect problems_of(register_frames.Register<OnTypes> { address: [] }.write_values(write, named))
     == [:forbidden("level", 11), :forbidden("gain", 21)]
   expect problems_of(register_frames.Register<OnRecord> { address: [] }.write_values(write, named))
-    == [:broken_rule("level is 0..=10")]
+    == [:broken_rule("level is 0..=10", [("level", 11), ("gain", 21)])]
 }

@@ -57,7 +57,8 @@ pub fn taps_problems(gain: i128, tap: i128, gain2: i128) -> List<Problem> {
   if gain2 == 3 { problems.push(:forbidden("gain2", 3)) }
   if not problems.is_empty() { return problems }
 
-  if gain > tap { return [:broken_rule("gain <= tap")] }
-  if tap == gain2 { return [:broken_rule("tap != gain2")] }
+  values: List<(Text, i128)> = [("gain", gain), ("tap", tap), ("gain2", gain2)]
+  if gain > tap { return [:broken_rule("gain <= tap", values)] }
+  if tap == gain2 { return [:broken_rule("tap != gain2", values)] }
   []
 }

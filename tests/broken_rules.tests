@@ -1,6 +1,6 @@
 // What a user is told when a record's own rule is broken.
 
-import register_frames { Record, Register, build }
+import register_frames { Record, Register, WriteProblem, build }
 import ./board { Channel, Wide, write }
 
 fn batch_complaint<R: Record>(register: Register<R>, named: [(Str, i128)]) -> Text {
@@ -43,6 +43,23 @@ const window = Register<Window> { address: [0x30] }
 test "a negative number is shown with its sign" {
   expect reply_complaint(window, [0xff, 0xff, 0x14, 0xfd])
     == "in the reply, the fields break the rule `low <= high` (low = 20, high = -3)"
+}
+
+test "a program can read the rule, and each field's name and number" {
+  problem: register_frames.Problem = :broken_rule("low <= high", [("low", 20), ("high", -3)])
+  expect build([
+    window.write_values(write, [("low", -5), ("high", 5)]),
+    window.write_values(write, [("low", 20), ("high", -3)]),
+  ]) fails bad and bad.problems == [WriteProblem { index: 1, register: "Window", problem }]
+  expect window.unpack([0xff, 0xff, 0x14, 0xfd]) fails :bad_values(found) and found == [problem]
+}
+
+test "a broken rule still comes before a name that's left over" {
+  expect batch_complaint(window, [("mid", 0), ("high", -3), ("low", 20)])
+    == [
+      "write 0 (Window): the fields break the rule `low <= high` (low = 20, high = -3)",
+      "write 0 (Window): there's no field named mid",
+    ].join("; ")
 }
 
 type Serial = u64 where it <= 0xffff_ffff_ffff_ffff

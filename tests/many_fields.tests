@@ -62,10 +62,11 @@ test "every field of a long record is checked, in a batch and in a reply" {
 test "a long record keeps its own rule" {
   var named = named_with(0, 5)
   named[19].1 = 5
+  values = named.map(((name, number)) => "{name} = {number}").join(", ")
   expect build([dividers.write_values(write, named)]) fails bad
-    and "{bad}" == "write 0 (Dividers): the fields break the rule `a + t < 10`"
+    and "{bad}" == "write 0 (Dividers): the fields break the rule `a + t < 10` ({values})"
   expect dividers.unpack([write, 0b101_00000, 0, 0, 0, 0, 0, 0, 0b0_101_0000]) fails bad_reply
-    and "{bad_reply}" == "in the reply, the fields break the rule `a + t < 10`"
+    and "{bad_reply}" == "in the reply, the fields break the rule `a + t < 10` ({values})"
 }
 
 test "when every field is out of range, the error's text names them all" {

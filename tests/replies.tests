@@ -41,7 +41,7 @@ test "a reply that breaks its type's rules is refused, with the reason" {
   expect complaint(window, [0, 0, 0b011_000_00, 0])
     == "in the reply, divider = 3 is forbidden by its type"
   expect complaint(window, [0, 0, 0b000_010_00, 0b1_0000000])
-    == "in the reply, the fields break the rule `low <= high`"
+    == "in the reply, the fields break the rule `low <= high` (divider = 0, low = 2, high = 1)"
   expect complaint(window, [0]) == "the reply has 1 byte, not 4"
 }
 
@@ -81,7 +81,7 @@ data Ratio { top: Mode, bottom: Mode } where top / bottom < 2
 
 test "a reply for which a rule can't be worked out is refused" {
   expect complaint(Register<Ratio> { address: [] }, [0, 0b001_000_00])
-    == "in the reply, the fields break the rule `top / bottom < 2`"
+    == "in the reply, the fields break the rule `top / bottom < 2` (top = 1, bottom = 0)"
 }
 
 // A type's claims come after its `where` in the list of its rules.
@@ -93,7 +93,7 @@ Pins is register_frames.Record { may read, build }
 test "a reply that breaks a claim of its type is refused" {
   pins = Register<Pins> { address: [] }
   expect complaint(pins, [0, 0b001_001_00])
-    == "in the reply, the fields break the rule `@input != @output`"
+    == "in the reply, the fields break the rule `@input != @output` (input = 1, output = 1)"
   expect pins.unpack([0, 0b001_010_00]) == Pins { input: 1, output: 2 }
 }
 
