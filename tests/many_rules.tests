@@ -1,0 +1,110 @@
+// The proofs' samples have only a few rules, so this tries types that have two dozen.
+
+import register_frames { Register, build }
+import ./board { write }
+
+data Taps { a: u8, b: u8, c: u8, d: u8, e: u8, f: u8 }
+  where a <= 7, b <= 7, c <= 7, d <= 7, e <= 7, f <= 1
+
+test "a record's later range rules count toward its widths" {
+  taps = Register<Taps> { address: [0x40] }
+  expect taps.frame(write, Taps { a: 1, b: 2, c: 3, d: 4, e: 5, f: 1 }) == [0x02, 0x40, 0x29, 0xcb]
+}
+
+// Without any one of these rules, a field would take a whole byte.
+data Switches {
+  a: u8 = 1,
+  b: u8 = 1,
+  c: u8 = 1,
+  d: u8 = 1,
+  e: u8 = 1,
+  f: u8 = 1,
+  g: u8 = 1,
+  h: u8 = 1,
+  i: u8 = 1,
+  j: u8 = 1,
+  k: u8 = 1,
+  l: u8 = 1,
+  m: u8 = 1,
+  n: u8 = 1,
+  o: u8 = 1,
+  p: u8 = 1,
+  q: u8 = 1,
+  r: u8 = 1,
+  s: u8 = 1,
+  t: u8 = 1,
+  u: u8 = 1,
+  v: u8 = 1,
+  w: u8 = 1,
+  x: u8 = 1,
+}
+  where a <= 1,
+    b <= 1,
+    c <= 1,
+    d <= 1,
+    e <= 1,
+    f <= 1,
+    g <= 1,
+    h <= 1,
+    i <= 1,
+    j <= 1,
+    k <= 1,
+    l <= 1,
+    m <= 1,
+    n <= 1,
+    o <= 1,
+    p <= 1,
+    q <= 1,
+    r <= 1,
+    s <= 1,
+    t <= 1,
+    u <= 1,
+    v <= 1,
+    w <= 1,
+    x <= 1
+
+test "each of a record's 24 range rules counts toward a width" {
+  switches = Register<Switches> { address: [] }
+  expect switches.frame(write, Switches {}) == [write, 0xff, 0xff, 0xff]
+}
+
+type Mode = Int where it >= 0, it <= 255, it <= 7
+
+data Control { mode: Mode, enable: Bool }
+
+test "a type's later range rules count toward its width" {
+  control = Register<Control> { address: [0x20] }
+  expect control.frame(write, Control { mode: 5, enable: true }) == [0x02, 0x20, 0xb0]
+}
+
+// Each of these high limits takes a bit off the width, and only the first rule has a low limit.
+type Narrowed = Int
+  where it >= 0,
+    it < 1 << 25,
+    it < 1 << 24,
+    it < 1 << 23,
+    it < 1 << 22,
+    it < 1 << 21,
+    it < 1 << 20,
+    it < 1 << 19,
+    it < 1 << 18,
+    it < 1 << 17,
+    it < 1 << 16,
+    it < 1 << 15,
+    it < 1 << 14,
+    it < 1 << 13,
+    it < 1 << 12,
+    it < 1 << 11,
+    it < 1 << 10,
+    it < 1 << 9,
+    it < 1 << 8,
+    it < 1 << 7,
+    it < 1 << 6,
+    it < 1 << 5,
+    it < 1 << 4,
+    it < 1 << 3
+
+test "a type's width comes from all of its 24 range rules" {
+  narrowed = Register<(Narrowed, Bool)> { address: [] }
+  expect narrowed.frame(write, (5, true)) == [write, 0b101_1_0000]
+}
