@@ -1,6 +1,6 @@
 // The proofs' samples have only a few rules, so this tries types that have two dozen.
 
-import register_frames { Register, build }
+import register_frames { Problem, Register, build }
 import ./board { write }
 
 data Taps { a: u8, b: u8, c: u8, d: u8, e: u8, f: u8 }
@@ -107,4 +107,56 @@ type Narrowed = Int
 test "a type's width comes from all of its 24 range rules" {
   narrowed = Register<(Narrowed, Bool)> { address: [] }
   expect narrowed.frame(write, (5, true)) == [write, 0b101_1_0000]
+}
+
+data Ramp { a: u8, b: u8, c: u8, d: u8, e: u8 } where a <= 7, b <= 7, c <= 7, d <= 7, e <= 7, a <= e
+
+test "a rule that follows a record's ranges is named when it's broken" {
+  ramp = Register<Ramp> { address: [] }
+  named = [("a", i128(6)), ("b", 0), ("c", 0), ("d", 0), ("e", 2)]
+  expect build([ramp.write_values(write, named)]) fails bad
+    and "{bad}"
+      == "write 0 (Ramp): the fields break the rule `a <= e` (a = 6, b = 0, c = 0, d = 0, e = 2)"
+}
+
+type Byte = Int where 0 <= it <= 255
+
+// A gap of n keeps the first n of these rules, and breaks all the others.
+data Span { low: Byte, high: Byte }
+  where high - low > 0,
+    high - low > 1,
+    high - low > 2,
+    high - low > 3,
+    high - low > 4,
+    high - low > 5,
+    high - low > 6,
+    high - low > 7,
+    high - low > 8,
+    high - low > 9,
+    high - low > 10,
+    high - low > 11,
+    high - low > 12,
+    high - low > 13,
+    high - low > 14,
+    high - low > 15,
+    high - low > 16,
+    high - low > 17,
+    high - low > 18,
+    high - low > 19,
+    high - low > 20,
+    high - low > 21,
+    high - low > 22,
+    high - low > 23
+
+test "each of a record's 24 rules is named when it's the first that's broken" {
+  span = Register<Span> { address: [] }
+  for gap in 0..24 {
+    high = 100 + gap
+    problem: Problem = :broken_rule("high - low > {gap}", [("low", 100), ("high", high)])
+    expect build([span.write_values(write, [("low", 100), ("high", high)])]) fails bad
+      and bad.problems.map(each => each.problem) == [problem]
+    expect span.unpack([0, 100, u8(high)]) fails :bad_values(found) and found == [problem]
+  }
+
+  expect span.unpack([0, 100, 124]) == Span { low: 100, high: 124 }
 }
