@@ -81,12 +81,13 @@ Those proofs stop at the lists. The step from a record type to them is generic, 
 - Three samples have every integer type between them, a Bool, and a refined and a distinct type. `frame` gives bits that were worked out by hand, unpacking them returns the record, and neither call panics. For one of them, a record also comes back from `write` and `build`.
 - The fourth has rules that aren't ranges, on its fields' types and between its fields. No reply makes `unpack` panic, and one is accepted exactly when it has the right size and its values keep every rule.
 - For that sample, no names or numbers make `write_values` panic. A write is only built if each field is given a number by its exact name, no name is left over, and the numbers keep every rule. Its frame then has those numbers. For one order of the names, it's also proved that all such numbers are accepted.
+- For that sample, in any reply and in a write with that order of names, a rule between fields is only blamed when every field is fine by itself. A refusal of such values then has one problem, which holds the first rule that's broken, and every field's name and number as they came, in declared order.
 
 ## What's only tested
-- All of that generic step for other types, including a record of 20 fields.
+- All of that generic step for other types, including a record of 20 fields, and records and a type with 24 rules. That covers which of a record's rules is named, and the numbers beside it.
 - Finding a field's rules, on its record, its type and the types beneath that, and knowing the size and sign of each type. So it's only tested that a type without a width stops the build, and so does one that skips a field or doesn't lend its fields.
 - That a name is refused when it's repeated with the same number.
-- Which problem is named for a bad name, a broken rule or a reply's bad value, the order of problems, and the wording of errors.
+- Which problem is named for a bad name, a value that its type forbids or a reply's value that's out of range, the order of problems, and the wording of errors.
 
 `frame` checks on every call that a record's numbers are in their ranges, and would panic if they weren't.
 

@@ -3,7 +3,7 @@
 import ./field { Field }
 import ./framing
 import ./packing { bit_at, number_at }
-import ./register_frames { BadBatch, BadReply, Register, WriteProblem, build }
+import ./register_frames { BadBatch, BadReply, Problem, Register, WriteProblem, build }
 
 // For any fields, and any values in their ranges, unpacking undoes packing.
 pub fn pack_then_unpack(fields: [Field], values: [i128]) -> List<i128> {
@@ -75,6 +75,26 @@ spec fn is_clocks(div: Int, low: Int, high: Int, div2: Int) -> Bool {
   div is 0 | 1 | 2 | 4 | 5 and div2 is 0 | 1 | 2 | 4 | 5 and 0 <= low <= high <= 7 and div != div2
 }
 
+// Whether each field is fine by itself.
+spec fn is_each_fine(div: Int, low: Int, high: Int, div2: Int) -> Bool {
+  div is 0 | 1 | 2 | 4 | 5 and div2 is 0 | 1 | 2 | 4 | 5 and 0 <= low <= 7 and 0 <= high <= 7
+}
+
+// Whether this gives the first rule between fields that these numbers break, and then the numbers.
+spec fn shows_broken_rule(problem: Problem, div: Int, low: Int, high: Int, div2: Int) -> Bool {
+  :broken_rule(rule, values) = problem else return false
+  (rule == "low <= high" and low > high or rule == "div != div2" and low <= high and div == div2)
+    and values.size == 4
+    and values[0].0 == "div"
+    and values[0].1 == div
+    and values[1].0 == "low"
+    and values[1].1 == low
+    and values[2].0 == "high"
+    and values[2].1 == high
+    and values[3].0 == "div2"
+    and values[3].1 == div2
+}
+
 // Whatever names and numbers are given, nothing panics, and the chip only gets what was asked for.
 pub fn send_any_names(register: Register<Clocks>, command: u8, named: [(Str, i128)]) -> Clocks {
   claim never panics
@@ -110,6 +130,15 @@ pub fn send_numbers(
     })
   }
 
+  // A rule between fields is only blamed if it's broken, and then it's the one problem.
+  claim if fails bad {
+    if is_each_fine(div, low, high, div2) {
+      bad.problems.size == 1 and shows_broken_rule(bad.problems[0].problem, div, low, high, div2)
+    } else {
+      every each in bad.problems { each.problem is not :broken_rule(_, _) }
+    }
+  }
+
   build([
     register.write_values(command, [("div2", div2), ("low", low), ("div", div), ("high", high)]),
   ])
@@ -127,6 +156,15 @@ pub fn unpack_any_reply(register: Register<Clocks>, reply: [u8]) -> Clocks {
   claim succeeds == (body.size == 2 and is_clocks(div, low, high, div2))
   claim if succeeds {
     result.div == div and result.low == low and result.high == high and result.div2 == div2
+  }
+
+  // A rule between fields is only blamed if it's broken, and then it's the one problem.
+  claim if fails :bad_values(problems) {
+    if is_each_fine(div, low, high, div2) {
+      problems.size == 1 and shows_broken_rule(problems[0], div, low, high, div2)
+    } else {
+      every problem in problems { problem is not :broken_rule(_, _) }
+    }
   }
 
   register.unpack(reply)
