@@ -8,6 +8,9 @@
 5. A type with a numeric field that lacks a width is refused. A width is never guessed.
 6. A reply never gives me a record that breaks its type's rules, and never crashes my program. The one exception is a panic inside one of my own rules, which is mine: the package doesn't catch it, and so needs no grant.
 7. When a batch or a reply is refused for a rule of the record, I'm told a rule that's really broken, and every field's value just as I gave it or the chip sent it.
+8. A change never alters a field that I didn't name. In its frame, each has the number that the batch last sent to that register, or if it sent none, the number in my reply.
+9. Every frame that a batch builds unpacks to a record that keeps all of its type's rules.
+10. A batch without changes gives the same frames and problems as it did before there were changes.
 
 ## Other rules
 - The command byte and the address come on top of the fields' length.
@@ -16,7 +19,7 @@
 - Unchecked values enter a batch by name, as plain numbers, since a record can't hold one that's outside its range.
 - A range that its field's type can't hold, as in `i16 where 0 <= it <= 65535`, is refused.
 - A pattern on the record, such as `level is 0..=10`, isn't a field's range. Like the record's other rules, it's tried once every field is fine by itself. The first that's broken is named, and then every field with its number, in declared order. A Bool's number is 0 or 1.
-- A panic inside one of the user's own rules is a panic of `unpack` or `write_values`, even if it's in one of Stet's functions that the rule calls.
+- A panic inside one of the user's own rules is a panic of `unpack` or `write_values`, or for a change, of `build`, even if it's in one of Stet's functions that the rule calls.
 - Where several range rules apply to a field, its range is what they all allow, and its width comes from that.
 - A range of a single value, such as `it == 0`, takes at least one bit.
 - `Size` has no width by itself, like `Int`, though it has a limit of 2^56. So a rule may reach past the top of either, or the bottom of an `Int`. The field has the rule's width, and a value that the type can't hold is forbidden.
@@ -24,3 +27,11 @@
 - A refined or distinct type over a record, such as `Control where it.mode <= 3`, isn't a record itself, and is refused.
 - A reply or a write whose values are bad names its out-of-range fields first.
 - A type whose line for `Record` has a `skip` is refused, since that field wouldn't come back from its frame.
+- Two writes are to the same register if they have the same record type, and not merely one of the same name, and the same address. Their commands don't matter.
+- A change keeps the fields that it doesn't name from the batch's latest earlier write to its register, or else from its reply. With neither, each has no value.
+- A reply's command, address and padding are ignored, and so is its number for a field that the change names. Its other numbers only count as values of the batch, for rule 4, once they're kept.
+- If a change has both an earlier write and a reply, each kept field in which they differ is a problem, in declared order.
+- A change is checked as if its kept numbers had been given by name too. If one that's kept from a reply is out of range or forbidden, its problem begins `in the reply, `. A record's broken rule never does.
+- A change's reply of the wrong length is always a problem. If the reply has the wrong length or disagrees, the change is otherwise checked only for its own names and numbers, and those problems come first. The record's rules aren't tried, even if it names every field.
+- After a write with any problem, its register's contents are unknown until a write that gives every field has no problem. Meanwhile a change that keeps any field is checked only for its own names and numbers, and its reply's length. A reply doesn't make the contents known.
+- A batch's time grows in proportion to its size, however many changes and addresses it has.
