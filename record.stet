@@ -74,9 +74,19 @@ every record of Scalar is Record {
 // This is worked out when a program is built, so a type that's refused stops the build.
 pub const fields_of<R: Record>: [Field] = R.read_fields()
 
-// Whether a value is in its field's range, and yet isn't one of its type's.
-pub fn is_forbidden<R: Record>(index: Int, field: Field, value: i128) -> Bool {
-  field.allows(value) and not R.accepts(index, value)
+// Whether a value is in the range of the field at this index, and yet isn't one of its type's.
+pub fn is_forbidden<R: Record>(index: Int, value: i128) -> Bool {
+  fields_of<R>.get(index) is some(field) and field.allows(value) and not R.accepts(index, value)
+}
+
+// Returns the first of the record's own rules that these values break. Those rules relate fields,
+// so they're only tried on a whole record of good values.
+pub fn broken_rule<R: Record>(values: [i128]) -> Problem? {
+  is_each_fine = values.size == fields_of<R>.size
+    and every i, field in fields_of<R> { field.allows(values[i]) and R.accepts(i, values[i]) }
+  if not is_each_fine { return none }
+  _ = R.from_numbers(values) catch broken { return broken }
+  none
 }
 
 fn accepted<F: Scalar>(numbers: [i128], index: Int) -> F {

@@ -8,12 +8,12 @@ pub module
 must be proved
 must only panic explicitly
 
-import ./batch { is_sound }
-import ./field { Field }
+import ./batch
 import ./framing { is_frame_of }
+import ./numbers { Numbers, is_paired, is_sound, match_names }
 import ./packing { bits_in }
 import ./problem { range_problems }
-import ./record { fields_of, is_forbidden }
+import ./record { broken_rule, fields_of, is_forbidden }
 
 // A record whose fields are Bools, or integers with ranges. A program that uses any other type as
 // a register isn't built.
@@ -46,13 +46,14 @@ pub fn Register.write(self, command: u8, contents: R) -> Write {
   claim result.register == R.type_name()
     and result.command == command
     and result.address == @address
-  claim result.fields == fields_of<R> and result.values == contents.to_numbers()
-  claim result.flaws.is_empty()
+  claim result.numbers.fields == fields_of<R> and result.numbers.values == contents.to_numbers()
+  claim result.numbers.flaws.is_empty()
 
   fields = fields_of<R>
   values = contents.to_numbers()
   if values.size != fields.size { panic("a record has a value for each field") }
-  Write { register: R.type_name(), command, address: @address, fields, values, flaws: [] }
+  numbers = Numbers { fields, values, flaws: [] }
+  Write { register: R.type_name(), command, address: @address, numbers }
 }
 
 // Describes a write of numbers that haven't been checked, such as those from a file or a sweep.
@@ -65,74 +66,30 @@ pub fn Register.write_values(self, command: u8, named: [(Str, i128)]) -> Write {
     and result.address == @address
 
   // A field only gets a number that was given by its exact name, and gets each one that was.
-  claim every i, field in result.fields { named.has((field.name, result.values[i])) }
+  claim every i, field in result.numbers.fields {
+    named.has((field.name, result.numbers.values[i]))
+  }
+
   claim every field in fields_of<R> {
     every (name, value) in named {
-      name != field.name or is_paired(result.fields, result.values, field, value)
+      name != field.name or is_paired(result.numbers.fields, result.numbers.values, field, value)
     }
   }
 
   // A write can only be built if it has the record's fields in order, and no name is left over.
-  claim if result.flaws.is_empty() {
-    result.fields == fields_of<R>
+  claim if result.numbers.flaws.is_empty() {
+    result.numbers.fields == fields_of<R>
       and every (name, _) in named { fields_of<R>.any(field => field.name == name) }
   }
 
   // If `build` would accept it, its numbers make a record.
-  claim if is_sound(result) {
-    every i, value in result.values { R.accepts(i, value) }
-      and R.from_numbers(result.values) returns _
+  claim if is_sound(result.numbers) {
+    every i, value in result.numbers.values { R.accepts(i, value) }
+      and R.from_numbers(result.numbers.values) returns _
   }
 
-  var fields = List<Field>(), values = List<i128>(), flaws = List<Problem>()
-  for index, field in fields_of<R> {
-    // The claims above hold of the fields so far.
-    invariant values.size == fields.size
-    invariant every i, each in fields { named.has((each.name, values[i])) }
-    invariant every each in fields_of<R>[..index] {
-      every (name, value) in named { name != each.name or is_paired(fields, values, each, value) }
-    }
-
-    invariant if flaws.is_empty() { fields == fields_of<R>[..index] }
-    invariant if flaws.is_empty() {
-      every i, each in fields { not is_forbidden<R>(i, each, values[i]) }
-    }
-
-    given = named.filter(((name, _)) => name == field.name)
-    if given.is_empty() { flaws.push(:missing_field(field.name)) }
-    if given.size > 1 { flaws.push(:repeated_field(field.name)) }
-    spec was_flawless = flaws.is_empty()
-    spec before = fields
-    for at, (_, value) in given {
-      // This only adds flaws, and a copy of the field for each of its numbers.
-      invariant if flaws.is_empty() { was_flawless }
-      invariant fields.size == before.size + at and fields[..before.size] == before
-      invariant every i in before.size..fields.size { fields[i] == field }
-      invariant if flaws.is_empty() {
-        every i, each in fields { not is_forbidden<R>(i, each, values[i]) }
-      }
-
-      if is_forbidden<R>(index, field, value) { flaws.push(:forbidden(field.name, value)) }
-      fields.push(field)
-      values.push(value)
-    }
-  }
-
-  // The rules that relate fields can only be tried on a whole record of good values.
-  if flaws.is_empty() and range_problems(fields, values).is_empty() {
-    _ = R.from_numbers(values) catch broken { flaws.push(broken) }
-  }
-
-  for (name, _) in named {
-    if not fields_of<R>.any(field => field.name == name) { flaws.push(:unknown_field(name)) }
-  }
-
-  Write { register: R.type_name(), command, address: @address, fields, values, flaws }
-}
-
-// Whether the two lists have this field and this value at the same index.
-spec fn is_paired(fields: [Field], values: [i128], field: Field, value: i128) -> Bool {
-  any i in 0..min(fields.size, values.size) { fields[i] == field and values[i] == value }
+  numbers = match_names(fields_of<R>, named, is_forbidden<R>, broken_rule<R>)
+  Write { register: R.type_name(), command, address: @address, numbers }
 }
 
 // Builds a frame for each write, in order. If any write has a problem, it builds none, and fails
@@ -182,7 +139,7 @@ pub fn Register.unpack(self, reply: [u8]) -> R fails BadReply {
 
   var problems = range_problems(fields, values)
   for index, field in fields {
-    if is_forbidden<R>(index, field, values[index]) {
+    if is_forbidden<R>(index, values[index]) {
       problems.push(:forbidden(field.name, values[index]))
     }
   }
