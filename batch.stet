@@ -1,7 +1,9 @@
 // Checks a batch of writes as a whole, and only then builds its frames.
 
+import ./change { Change }
+import ./field { Field }
 import ./framing { is_frame_of }
-import ./numbers { Numbers, is_in_range, is_sound }
+import ./numbers { Numbers, Outcome, is_in_range, is_sound }
 import ./problem { Problem, is_offense }
 
 // A write to a register of any type, whose values may be out of range.
@@ -9,7 +11,17 @@ pub type Write {
   internal register: Text,
   internal command: u8,
   internal address: List<u8>,
-  internal numbers: Numbers,
+  internal contents: Contents,
+}
+
+// A change is boxed so that it doesn't make the other writes larger.
+pub type Contents = whole(Numbers) | change(Box<Change>)
+
+fn Write.fields(self) -> [Field] {
+  match @contents {
+    :whole(numbers) => numbers.fields
+    :change(change) => change.fields
+  }
 }
 
 // A problem with the write at this index of a batch. `register` is the name of its record type.
@@ -25,32 +37,40 @@ BadBatch is Shown {
 
 // Whether each field that's out of range, in the write at this index, is named with its value.
 pub spec fn names_offenders(problems: [WriteProblem], index: Int, write: Write) -> Bool {
-  every i, field in write.numbers.fields {
-    is_in_range(write.numbers, i) or problems.has(WriteProblem {
+  :whole(numbers) = write.contents else return true
+  every i, field in numbers.fields {
+    is_in_range(numbers, i) or problems.has(WriteProblem {
       index,
       register: write.register,
-      problem: :out_of_range(field.name, write.numbers.values[i], field.low, field.high),
+      problem: :out_of_range(field.name, numbers.values[i], field.low, field.high),
     })
   }
 }
 
-// Whether each of the write's other problems is named too.
+// Whether each of a whole write's other problems is named too.
 pub spec fn names_flaws(problems: [WriteProblem], index: Int, write: Write) -> Bool {
-  every problem in write.numbers.flaws {
+  :whole(numbers) = write.contents else return true
+  every problem in numbers.flaws {
     problems.has(WriteProblem { index, register: write.register, problem })
   }
 }
 
-// Whether the batch really has this problem, in the write that it names.
+// Whether the batch has the write that's named, and if that's a whole one, really has this problem.
 pub spec fn is_real(named: WriteProblem, writes: [Write]) -> Bool {
   write = writes.get(named.index) else return false
   named.register == write.register
-    and (write.numbers.flaws.has(named.problem)
-      or is_offense(named.problem, write.numbers.fields, write.numbers.values))
+    and if write.contents is :whole(numbers) {
+      numbers.flaws.has(named.problem) or is_offense(named.problem, numbers.fields, numbers.values)
+    }
 }
 
 pub fn build(writes: [Write]) -> List<List<u8>> fails BadBatch {
-  claim succeeds == every write in writes { is_sound(write.numbers) }
+  spec is_sound_so_far = every write in writes {
+    if write.contents is :whole(numbers) { is_sound(numbers) }
+  }
+
+  claim if succeeds { is_sound_so_far }
+  claim if every write in writes { write.contents is :whole(_) } { succeeds == is_sound_so_far }
   claim if fails bad {
     every index, write in writes {
       names_offenders(bad.problems, index, write) and names_flaws(bad.problems, index, write)
@@ -63,34 +83,39 @@ pub fn build(writes: [Write]) -> List<List<u8>> fails BadBatch {
 
   claim if succeeds {
     result.size == writes.size and every index, write in writes {
-      is_frame_of(
-        result[index],
-        write.command,
-        write.address,
-        write.numbers.fields,
-        write.numbers.values,
-      )
+      if write.contents is :whole(numbers) {
+        is_frame_of(result[index], write.command, write.address, numbers.fields, numbers.values)
+      }
     }
   }
 
-  problems = problems_in(writes)
-  if not problems.is_empty() { fail BadBatch { problems } }
-  writes.map(
-    write => framing.assemble(
-      write.command, write.address, write.numbers.fields, write.numbers.values,
-    )
-  )
+  outcomes = outcomes_of(writes)
+  if outcomes.any(outcome => outcome is :refused(_)) {
+    fail BadBatch { problems: problems_in(writes, outcomes) }
+  }
+
+  var frames = List<List<u8>>()
+  for index, write in writes {
+    :sends(values) = outcomes[index] else panic("no write was refused")
+    frames.push(framing.assemble(write.command, write.address, write.fields(), values))
+  }
+
+  frames
 }
 
-fn problems_in(writes: [Write]) -> List<WriteProblem> {
-  claim result.is_empty() == every write in writes { is_sound(write.numbers) }
-  claim every index, write in writes { names_offenders(result, index, write) }
-  claim every index, write in writes { names_flaws(result, index, write) }
-  claim every each in result { is_real(each, writes) }
+fn outcomes_of(writes: [Write]) -> List<Outcome> {
+  writes.map(write => match write.contents {
+    :whole(numbers) => numbers.outcome()
+    :change(change) => change.outcome(write.address)
+  })
+}
+
+fn problems_in(writes: [Write], outcomes: [Outcome]) -> List<WriteProblem> {
+  require outcomes.size == writes.size
 
   var found = List<WriteProblem>()
   for index, write in writes {
-    problems = write.numbers.problems()
+    :refused(problems) = outcomes[index] else continue
     found.append(problems.map(problem => WriteProblem { index, register: write.register, problem }))
   }
 

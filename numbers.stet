@@ -15,6 +15,14 @@ pub data Numbers {
 
 pub fn Numbers.problems(self) -> List<Problem> { range_problems(@fields, @values) + @flaws }
 
+// What a write comes to: a value for each field of its frame, or else its problems.
+pub type Outcome = sends(List<i128>) | refused(List<Problem>)
+
+pub fn Numbers.outcome(self) -> Outcome {
+  problems = @problems()
+  if problems.is_empty() { :sends(@values) } else { :refused(problems) }
+}
+
 pub spec fn is_in_range(numbers: Numbers, i: Int) -> Bool {
   require 0 <= i < numbers.fields.size
 

@@ -13,12 +13,17 @@ pub type Problem =
   | missing_field(Text)
   | repeated_field(Text)
   | unknown_field(Text)
+  // These are `out_of_range` and `forbidden`, for a number that a change keeps from its reply.
+  | reply_out_of_range(field: Text, value: i128, low: i128, high: i128)
+  | reply_forbidden(field: Text, value: i128)
+  // A change's reply isn't as long as its frame. These are numbers of bytes.
+  | wrong_reply_size(expected: Int, actual: Int)
 
 Problem is Shown {
   fn text(self) -> Text {
     match self {
-      :out_of_range(field, value, low, high) => "{field} = {value} is outside {low}..={high}"
-      :forbidden(field, value) => "{field} = {value} is forbidden by its type"
+      :out_of_range(field, value, low, high) => outside(field, value, low, high)
+      :forbidden(field, value) => forbidden(field, value)
       :broken_rule(rule, values) => {
         listed = values.map(((field, value)) => "{field} = {value}").join(", ")
         "the fields break the rule `{rule}` ({listed})"
@@ -26,9 +31,20 @@ Problem is Shown {
       :missing_field(field) => "{field} has no value"
       :repeated_field(field) => "{field} has more than one value"
       :unknown_field(field) => "there's no field named {field}"
+      :reply_out_of_range(field, value, low, high) =>
+        "in the reply, {outside(field, value, low, high)}"
+      :reply_forbidden(field, value) => "in the reply, {forbidden(field, value)}"
+      :wrong_reply_size(expected, actual) =>
+        "the reply has {actual.with_noun("byte", "bytes")}, not {expected}"
     }
   }
 }
+
+fn outside(field: Str, value: i128, low: i128, high: i128) -> Text {
+  "{field} = {value} is outside {low}..={high}"
+}
+
+fn forbidden(field: Str, value: i128) -> Text { "{field} = {value} is forbidden by its type" }
 
 // Whether this names a field whose value is outside its range, with that value and range.
 pub spec fn is_offense(problem: Problem, fields: [Field], values: [i128]) -> Bool {

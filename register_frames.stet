@@ -9,6 +9,7 @@ must be proved
 must only panic explicitly
 
 import ./batch
+import ./change { Change }
 import ./framing { is_frame_of }
 import ./numbers { Numbers, is_paired, is_sound, match_names }
 import ./packing { bits_in }
@@ -46,14 +47,16 @@ pub fn Register.write(self, command: u8, contents: R) -> Write {
   claim result.register == R.type_name()
     and result.command == command
     and result.address == @address
-  claim result.numbers.fields == fields_of<R> and result.numbers.values == contents.to_numbers()
-  claim result.numbers.flaws.is_empty()
+  claim result.contents is :whole(sent)
+    and sent.fields == fields_of<R>
+    and sent.values == contents.to_numbers()
+    and sent.flaws.is_empty()
 
   fields = fields_of<R>
   values = contents.to_numbers()
   if values.size != fields.size { panic("a record has a value for each field") }
   numbers = Numbers { fields, values, flaws: [] }
-  Write { register: R.type_name(), command, address: @address, numbers }
+  Write { register: R.type_name(), command, address: @address, contents: :whole(numbers) }
 }
 
 // Describes a write of numbers that haven't been checked, such as those from a file or a sweep.
@@ -66,30 +69,41 @@ pub fn Register.write_values(self, command: u8, named: [(Str, i128)]) -> Write {
     and result.address == @address
 
   // A field only gets a number that was given by its exact name, and gets each one that was.
-  claim every i, field in result.numbers.fields {
-    named.has((field.name, result.numbers.values[i]))
-  }
-
-  claim every field in fields_of<R> {
-    every (name, value) in named {
-      name != field.name or is_paired(result.numbers.fields, result.numbers.values, field, value)
+  claim result.contents is :whole(Numbers { fields, values, .. })
+    and every i, field in fields { named.has((field.name, values[i])) }
+    and every field in fields_of<R> {
+      every (name, value) in named {
+        name != field.name or is_paired(fields, values, field, value)
+      }
     }
-  }
 
   // A write can only be built if it has the record's fields in order, and no name is left over.
-  claim if result.numbers.flaws.is_empty() {
-    result.numbers.fields == fields_of<R>
+  claim if result.contents is :whole(sent) and sent.flaws.is_empty() {
+    sent.fields == fields_of<R>
       and every (name, _) in named { fields_of<R>.any(field => field.name == name) }
   }
 
   // If `build` would accept it, its numbers make a record.
-  claim if is_sound(result.numbers) {
-    every i, value in result.numbers.values { R.accepts(i, value) }
-      and R.from_numbers(result.numbers.values) returns _
+  claim if result.contents is :whole(sent) and is_sound(sent) {
+    every i, value in sent.values { R.accepts(i, value) } and R.from_numbers(sent.values) returns _
   }
 
   numbers = match_names(fields_of<R>, named, is_forbidden<R>, broken_rule<R>)
-  Write { register: R.type_name(), command, address: @address, numbers }
+  Write { register: R.type_name(), command, address: @address, contents: :whole(numbers) }
+}
+
+// Describes a write that gives unchecked numbers to any of the fields, and keeps the rest as they
+// are in `reply`, which is the bytes that the chip sent.
+pub fn Register.change(self, command: u8, named: [(Str, i128)], reply: [u8]? = none) -> Write {
+  change = Change {
+    fields: fields_of<R>,
+    named: named.map(((name, value)) => (copy name, value)),
+    reply,
+    is_forbidden: is_forbidden<R>,
+    broken_rule: broken_rule<R>,
+  }
+
+  Write { register: R.type_name(), command, address: @address, contents: :change(Box.of(change)) }
 }
 
 // Builds a frame for each write, in order. If any write has a problem, it builds none, and fails
@@ -117,8 +131,7 @@ pub type BadReply = wrong_size(expected: Int, actual: Int) | bad_values(List<Pro
 BadReply is Shown {
   fn text(self) -> Text {
     match self {
-      :wrong_size(expected, actual) =>
-        "the reply has {actual.with_noun("byte", "bytes")}, not {expected}"
+      :wrong_size(expected, actual) => "{Problem.wrong_reply_size(expected, actual)}"
       :bad_values(problems) => "in the reply, {problems.map(problem => "{problem}").join("; ")}"
     }
   }
