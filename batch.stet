@@ -1,14 +1,16 @@
 // Checks a batch of writes as a whole, and only then builds its frames.
 
-import ./change { Change }
+import ./change { Change, Earlier }
 import ./field { Field }
 import ./framing { is_frame_of }
 import ./numbers { Numbers, Outcome, is_in_range, is_sound }
 import ./problem { Problem, is_offense }
 
-// A write to a register of any type, whose values may be out of range.
+// A write to a register of any type, whose values may be out of range. `register` is that type's
+// name, for errors, and `record_type` is its full name, which no other type shares.
 pub type Write {
   internal register: Text,
+  internal record_type: Text,
   internal command: u8,
   internal address: List<u8>,
   internal contents: Contents,
@@ -104,10 +106,42 @@ pub fn build(writes: [Write]) -> List<List<u8>> fails BadBatch {
 }
 
 fn outcomes_of(writes: [Write]) -> List<Outcome> {
-  writes.map(write => match write.contents {
-    :whole(numbers) => numbers.outcome()
-    :change(change) => change.outcome(write.address)
-  })
+  // Only a change looks back, so a batch that has none is spared the work.
+  previous = if writes.any(write => write.contents is :change(_)) {
+    previous_writes(writes)
+  } else {
+    []
+  }
+
+  var outcomes = List<Outcome>()
+  for index, write in writes {
+    outcome = match write.contents {
+      :whole(numbers) => numbers.outcome()
+      :change(change) => change.outcome(write.address, left_by(previous[index], outcomes))
+    }
+
+    outcomes.push(outcome)
+  }
+
+  outcomes
+}
+
+// For each write, finds the index of the latest earlier one to the same register.
+fn previous_writes(writes: [Write]) -> List<Int?> {
+  var latest = Map<(Str, [u8]), Int>(), previous = List<Int?>()
+  for index, write in writes {
+    previous.push(latest.put((write.record_type, write.address), index))
+  }
+
+  previous
+}
+
+fn left_by(previous: Int?, outcomes: [Outcome]) -> Earlier {
+  index = previous else return :unwritten
+  match outcomes[index] {
+    :sends(values) => :left(index, values)
+    :refused(_) => :unknown
+  }
 }
 
 fn problems_in(writes: [Write], outcomes: [Outcome]) -> List<WriteProblem> {

@@ -16,18 +16,46 @@ pub data Change {
   broken_rule: fn([i128]) -> Problem?,
 }
 
+// What a batch has put in a register, before a change to it.
+pub type Earlier = unwritten | left(write: Int, values: [i128]) | unknown
+
 pub fn Change.keeps(self, field: Str) -> Bool { not @named.any(((name, _)) => name == field) }
 
 // Works out what the change sends to the register at this address.
-pub fn Change.outcome(self, address: [u8]) -> Outcome {
-  reply = @reply else return @completed([]).outcome()
-  replied = framing.values_in(reply, address, @fields)
-    else return @refused([:wrong_reply_size(framing.frame_size(address, @fields), reply.size)])
-
-  match @completed(replied).outcome() {
-    :sends(values) => :sends(values)
-    :refused(problems) => :refused(problems.map(problem => @blame_reply(problem)))
+pub fn Change.outcome(self, address: [u8], earlier: Earlier) -> Outcome {
+  var replied = List<i128>()
+  if @reply is some(reply) {
+    replied = framing.values_in(reply, address, @fields)
+      else return @refused([:wrong_reply_size(framing.frame_size(address, @fields), reply.size)])
   }
+
+  match earlier {
+    :unwritten => match @completed(replied).outcome() {
+      :sends(values) => :sends(values)
+      :refused(problems) => :refused(problems.map(problem => @blame_reply(problem)))
+    }
+    :left(write, values) => {
+      differences = @disagreements(replied, write, values)
+      if differences.is_empty() { @completed(values).outcome() } else { @refused(differences) }
+    }
+    // The mistake that made it unknown has been reported, and mustn't be again for each change.
+    :unknown if @fields.any(field => @keeps(field.name)) => @refused([])
+    :unknown => @completed([]).outcome()
+  }
+}
+
+// Names each kept field whose number in the reply isn't the one that this write left.
+fn Change.disagreements(self, replied: [i128], write: Int, values: [i128]) -> List<Problem> {
+  var problems = List<Problem>()
+  for i, field in @fields {
+    if replied.get(i) is some(in_reply) and values.get(i) is some(left) {
+      if in_reply != left and @keeps(field.name) {
+        problems.push(:reply_disagrees(field.name, in_reply, write, left))
+      }
+    }
+  }
+
+  problems
 }
 
 // Checks the change as if it had also named each kept field that the source has a number for.

@@ -15,7 +15,8 @@ pub data Numbers {
 
 pub fn Numbers.problems(self) -> List<Problem> { range_problems(@fields, @values) + @flaws }
 
-// What a write comes to: a value for each field of its frame, or else its problems.
+// What a write comes to: a value for each field of its frame, or else its problems. A change
+// that's refused may have none, if it keeps fields from a write that has.
 pub type Outcome = sends(List<i128>) | refused(List<Problem>)
 
 pub fn Numbers.outcome(self) -> Outcome {

@@ -18,6 +18,9 @@ pub type Problem =
   | reply_forbidden(field: Text, value: i128)
   // A change's reply isn't as long as its frame. These are numbers of bytes.
   | wrong_reply_size(expected: Int, actual: Int)
+  // A change keeps this field, and its reply differs from what the write at this index leaves
+  // there.
+  | reply_disagrees(field: Text, in_reply: i128, write: Int, left: i128)
 
 Problem is Shown {
   fn text(self) -> Text {
@@ -36,6 +39,8 @@ Problem is Shown {
       :reply_forbidden(field, value) => "in the reply, {forbidden(field, value)}"
       :wrong_reply_size(expected, actual) =>
         "the reply has {actual.with_noun("byte", "bytes")}, not {expected}"
+      :reply_disagrees(field, in_reply, write, left) =>
+        "{field} = {in_reply} in the reply, but write {write} leaves {left}"
     }
   }
 }

@@ -10,6 +10,9 @@ pub trait Record: Owned reads, builds {
   else "A register has to be a record whose fields are Bools, or integers with ranges. Its fields also have to be public, as with `data`, or else lent, as in `Control is register_frames.Record \{ may read, build }`."
 
   internal type_name() -> Text uses nothing
+
+  // Unlike its name, this tells the type from every other.
+  internal full_name() -> Text uses nothing
   internal read_fields() -> List<Field> fails Refused uses nothing
   internal to_numbers(self) -> List<i128> uses nothing
 
@@ -24,6 +27,8 @@ every record of Scalar is Record {
   fn type_name() -> Text {
     if Self.facts.is_tuple { "tuple" } else { Self.facts.name }
   }
+
+  fn full_name() -> Text { Self.facts.full_name }
 
   fn read_fields() -> List<Field> fails Refused {
     // A skipped field would need no width, and would be lost between a frame and its record.

@@ -8,7 +8,7 @@ pub module
 must be proved
 must only panic explicitly
 
-import ./batch
+import ./batch { Contents }
 import ./change { Change }
 import ./framing { is_frame_of }
 import ./numbers { Numbers, is_paired, is_sound, match_names }
@@ -56,7 +56,7 @@ pub fn Register.write(self, command: u8, contents: R) -> Write {
   values = contents.to_numbers()
   if values.size != fields.size { panic("a record has a value for each field") }
   numbers = Numbers { fields, values, flaws: [] }
-  Write { register: R.type_name(), command, address: @address, contents: :whole(numbers) }
+  @write_of(command, :whole(numbers))
 }
 
 // Describes a write of numbers that haven't been checked, such as those from a file or a sweep.
@@ -89,11 +89,12 @@ pub fn Register.write_values(self, command: u8, named: [(Str, i128)]) -> Write {
   }
 
   numbers = match_names(fields_of<R>, named, is_forbidden<R>, broken_rule<R>)
-  Write { register: R.type_name(), command, address: @address, contents: :whole(numbers) }
+  @write_of(command, :whole(numbers))
 }
 
-// Describes a write that gives unchecked numbers to any of the fields, and keeps the rest as they
-// are in `reply`, which is the bytes that the chip sent.
+// Describes a write that gives unchecked numbers to any of the fields, and keeps the rest as the
+// batch's latest earlier write to this register leaves them. If there's none, they come from
+// `reply`, which is the bytes that the chip sent. If there are both, they have to agree.
 pub fn Register.change(self, command: u8, named: [(Str, i128)], reply: [u8]? = none) -> Write {
   change = Change {
     fields: fields_of<R>,
@@ -103,7 +104,17 @@ pub fn Register.change(self, command: u8, named: [(Str, i128)], reply: [u8]? = n
     broken_rule: broken_rule<R>,
   }
 
-  Write { register: R.type_name(), command, address: @address, contents: :change(Box.of(change)) }
+  @write_of(command, :change(Box.of(change)))
+}
+
+fn Register.write_of(self, command: u8, take contents: Contents) -> Write {
+  Write {
+    register: R.type_name(),
+    record_type: R.full_name(),
+    command,
+    address: @address,
+    contents,
+  }
 }
 
 // Builds a frame for each write, in order. If any write has a problem, it builds none, and fails

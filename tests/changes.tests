@@ -79,6 +79,134 @@ test "a reply of the wrong length is a problem though nothing is kept, and no ru
     == [:wrong_reply_size(4, size)]
 }
 
+test "a change keeps what the latest write to its register leaves" {
+  frames = build([
+    control.change(write, [("gain", 9)], reply_a),
+    trim.write(write, Trim { offset: -3, rate: 1000 }),
+    control.change(write, [("enable", 1)]),
+    trim.change(write, [("offset", 7)]),
+    control.change(write, [("mode", 0)]),
+  ])
+
+  expect frames == [
+    [0x02, 0x20, 0xa9, 0x00],
+    [0x02, 0x21, 0xdf, 0xa0],
+    [0x02, 0x20, 0xa9, 0x80],
+    [0x02, 0x21, 0x7f, 0xa0],
+    [0x02, 0x20, 0x09, 0x80],
+  ]
+}
+
+test "a sweep can use one reply, but two changes from it can't undo each other" {
+  sweep = [0, 1, 31].map(gain => control.change(write, [("gain", gain)], reply_a))
+  expect build(sweep)
+    == [[0x02, 0x20, 0xa0, 0x00], [0x02, 0x20, 0xa1, 0x00], [0x02, 0x20, 0xbf, 0x00]]
+  expect complaint([
+    control.change(write, [("gain", 9)], reply_a),
+    control.change(write, [("enable", 1)], reply_a),
+  ]) == "write 1 (Control): gain = 17 in the reply, but write 0 leaves 9"
+}
+
+test "each kept field that differs is named after the change's own problems, with the latest write" {
+  expect problems_of([
+    control.write(write, Control { mode: 0, gain: 0, enable: true }),
+    control.change(write, []),
+    trim.write(write, Trim { offset: 0, rate: 1 }),
+    control.change(write, [("gain", 32)], reply_a),
+    trim.change(write, [("offset", 1)], reply_b),
+  ])
+    == [
+      :out_of_range("gain", 32, 0, 31),
+      :reply_disagrees("mode", 5, 1, 0),
+      :reply_disagrees("enable", 0, 1, 1),
+      :reply_disagrees("rate", 0, 2, 1),
+    ]
+}
+
+test "a record's rules are tried on every frame, and not only the last" {
+  expect build([window.change(write, [("high", 30)], reply_c), window.change(write, [("low", 20)])])
+    == [[0x02, 0x30, 0xfb, 0x1e], [0x02, 0x30, 0x14, 0x1e]]
+  expect complaint([
+    window.change(write, [("low", 20)], reply_c),
+    window.change(write, [("high", 30)]),
+  ]) == "write 0 (Window): the fields break the rule `low <= high` (low = 20, high = 5)"
+}
+
+test "after a problem, a register is unknown until a write gives every field" {
+  expect complaint([
+    window.change(write, [("high", 300)], reply_c),
+    window.change(write, [("low", 20)]),
+    window.change(write, [("low", -200)]),
+    window.write(write, Window { low: 0, high: 10 }),
+    window.change(write, [("low", 20)]),
+  ])
+    == [
+      "write 0 (Window): high = 300 is outside -128..=127",
+      "write 2 (Window): low = -200 is outside -128..=127",
+      "write 4 (Window): the fields break the rule `low <= high` (low = 20, high = 10)",
+    ].join("; ")
+}
+
+test "a reply doesn't make a register known, but a change of every field does" {
+  expect problems_of([
+    window.write_values(write, [("low", 0)]),
+    window.change(write, [("low", 20)], reply_c),
+    window.change(write, [("low", 21)], [0]),
+    window.change(write, [("low", 2), ("high", 1)]),
+    window.change(write, [("low", 22)]),
+    window.change(write, [("low", 1), ("high", 2)], reply_c),
+    window.change(write, [("low", 23)]),
+  ])
+    == [
+      :missing_field("high"),
+      :wrong_reply_size(4, 1),
+      :broken_rule("low <= high", [("low", 2), ("high", 1)]),
+      :broken_rule("low <= high", [("low", 23), ("high", 2)]),
+    ]
+}
+
+test "nothing is kept from another address, or by a write by name" {
+  contents = Control { mode: 5, gain: 17, enable: true }
+  refusal = "write 1 (Control): mode has no value; write 1 (Control): enable has no value"
+  elsewhere = Register<Control> { address: each([u8(0x22)].list(), [], [0x20, 0], [0, 0x20]) }
+  expect complaint([elsewhere.write(write, contents), control.change(write, [("gain", 9)])])
+    == refusal
+  expect complaint([control.write(write, contents), control.write_values(write, [("gain", 9)])])
+    == refusal
+}
+
+test "a register is the same whatever the command" {
+  expect build([window.write(0x82, Window { low: 1, high: 2 }), window.change(write, [("low", 0)])])
+    == [[0x82, 0x30, 1, 2], [write, 0x30, 0, 2]]
+}
+
+data Pair<T> { low: T, high: T }
+
+test "nothing is kept from another record type, though it has the same name and address" {
+  missing: List<Problem> = [:missing_field("high")]
+  namesake = Register<board.Window> { address: [0x30] }
+  expect problems_of([
+    namesake.write(write, board.Window { divider: 0, low: 1, high: 2 }),
+    window.change(write, [("low", 0)]),
+  ]) == missing
+  expect problems_of([
+    Register<Pair<u8>> { address: [] }.write(write, Pair<u8> { low: 1, high: 2 }),
+    Register<Pair<i8>> { address: [] }.change(write, [("low", 0)]),
+  ]) == missing
+  expect problems_of([
+    Register<(u8, u8)> { address: [] }.write(write, (1, 2)),
+    Register<(u8, i8)> { address: [] }.change(write, [("0", 0)]),
+  ]) == [:missing_field("1")]
+}
+
+type Settings = Window
+
+test "a second name for a record type is the same type" {
+  settings = Register<Settings> { address: [0x30] }
+  frames = build([window.change(write, [], reply_c), settings.change(write, [("low", 0)])])
+  expect frames[1] == [write, 0x30, 0, 5]
+}
+
 // Its rules panic if they're tried on a code above 1.
 fn is_listed(code: Int) -> Bool { [true, true][code] }
 
@@ -90,4 +218,9 @@ test "no rule runs on a number that's ignored, or on a record that isn't to be t
   expect build([touchy.change(write, [("code", 1)], [0, 0xf0])]) == [[write, 0x10]]
   expect problems_of([touchy.change(write, [("code", 1), ("other", 9)], [0])])
     == [:wrong_reply_size(2, 1)]
+  expect problems_of([
+    touchy.write(write, Touchy { code: 0, other: 0 }),
+    touchy.change(write, [("other", 9)], [0, 0xf0]),
+    touchy.change(write, [("other", 9)], [0, 0xf0]),
+  ]) == [:reply_disagrees("code", 15, 0, 0)]
 }
