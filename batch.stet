@@ -1,16 +1,16 @@
 // Checks a batch of writes as a whole, and only then builds its frames.
 
+import lasting { Lasting }
 import ./change { Change, Earlier }
 import ./field { Field }
 import ./framing { is_frame_of }
 import ./numbers { Numbers, Outcome, is_in_range, is_sound }
 import ./problem { Problem, is_offense }
+import ./record { TypeNames }
 
-// A write to a register of any type, whose values may be out of range. `register` is that type's
-// name, for errors, and `record_type` is its full name, which no other type shares.
+// A write to a register of any type, whose values may be out of range.
 pub type Write {
-  internal register: Text,
-  internal record_type: Text,
+  internal record_type: Lasting<TypeNames>,
   internal command: u8,
   internal address: List<u8>,
   internal contents: Contents,
@@ -18,6 +18,8 @@ pub type Write {
 
 // A change is boxed so that it doesn't make the other writes larger.
 pub type Contents = whole(Numbers) | change(Box<Change>)
+
+internal fn Write.register(self) -> Str { @record_type.value().short }
 
 fn Write.fields(self) -> [Field] {
   match @contents {
@@ -43,7 +45,7 @@ pub spec fn names_offenders(problems: [WriteProblem], index: Int, write: Write) 
   every i, field in numbers.fields {
     is_in_range(numbers, i) or problems.has(WriteProblem {
       index,
-      register: write.register,
+      register: write.register(),
       problem: :out_of_range(field.name, numbers.values[i], field.low, field.high),
     })
   }
@@ -53,14 +55,14 @@ pub spec fn names_offenders(problems: [WriteProblem], index: Int, write: Write) 
 pub spec fn names_flaws(problems: [WriteProblem], index: Int, write: Write) -> Bool {
   :whole(numbers) = write.contents else return true
   every problem in numbers.flaws {
-    problems.has(WriteProblem { index, register: write.register, problem })
+    problems.has(WriteProblem { index, register: write.register(), problem })
   }
 }
 
 // Whether the batch has the write that's named, and if that's a whole one, really has this problem.
 pub spec fn is_real(named: WriteProblem, writes: [Write]) -> Bool {
   write = writes.get(named.index) else return false
-  named.register == write.register
+  named.register == write.register()
     and if write.contents is :whole(numbers) {
       numbers.flaws.has(named.problem) or is_offense(named.problem, numbers.fields, numbers.values)
     }
@@ -130,7 +132,7 @@ fn outcomes_of(writes: [Write]) -> List<Outcome> {
 fn previous_writes(writes: [Write]) -> List<Int?> {
   var latest = Map<(Str, [u8]), Int>(), previous = List<Int?>()
   for index, write in writes {
-    previous.push(latest.put((write.record_type, write.address), index))
+    previous.push(latest.put((write.record_type.value().full, write.address), index))
   }
 
   previous
@@ -150,7 +152,11 @@ fn problems_in(writes: [Write], outcomes: [Outcome]) -> List<WriteProblem> {
   var found = List<WriteProblem>()
   for index, write in writes {
     :refused(problems) = outcomes[index] else continue
-    found.append(problems.map(problem => WriteProblem { index, register: write.register, problem }))
+    found.append(problems.map(problem => WriteProblem {
+      index,
+      register: write.register(),
+      problem,
+    }))
   }
 
   found
