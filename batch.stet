@@ -1,10 +1,12 @@
 // Checks a batch of writes as a whole, and only then builds its frames.
 
+must only panic explicitly
+
 import lasting { Lasting }
 import ./change { Change, Earlier }
 import ./field { Field }
-import ./framing { is_frame_of }
-import ./numbers { Numbers, Outcome, is_in_range, is_sound }
+import ./framing { is_frame_of, number_in }
+import ./numbers { Numbers, Outcome, is_in_range, is_outcome_of, is_sound }
 import ./problem { Problem, is_offense }
 import ./record { TypeNames }
 
@@ -20,6 +22,9 @@ pub type Write {
 pub type Contents = whole(Numbers) | change(Box<Change>)
 
 internal fn Write.register(self) -> Str { @record_type.value().short }
+
+// Two writes are to the same register if these are equal.
+fn Write.target(self) -> (Str, [u8]) { (@record_type.value().full, @address) }
 
 fn Write.fields(self) -> [Field] {
   match @contents {
@@ -41,14 +46,30 @@ BadBatch is Shown {
 
 // Whether each field that's out of range, in the write at this index, is named with its value.
 pub spec fn names_offenders(problems: [WriteProblem], index: Int, write: Write) -> Bool {
-  :whole(numbers) = write.contents else return true
-  every i, field in numbers.fields {
-    is_in_range(numbers, i) or problems.has(WriteProblem {
-      index,
-      register: write.register(),
-      problem: :out_of_range(field.name, numbers.values[i], field.low, field.high),
-    })
+  match write.contents {
+    :whole(numbers) => every i, field in numbers.fields {
+      is_named_if_outside(problems, index, write, field, numbers.values[i])
+    }
+    :change(change) => every field in change.fields {
+      every (name, value) in change.named {
+        name != field.name or is_named_if_outside(problems, index, write, field, value)
+      }
+    }
   }
+}
+
+spec fn is_named_if_outside(
+  problems: [WriteProblem],
+  index: Int,
+  write: Write,
+  field: Field,
+  value: i128,
+) -> Bool {
+  field.low <= value <= field.high or problems.has(WriteProblem {
+    index,
+    register: write.register(),
+    problem: :out_of_range(field.name, value, field.low, field.high),
+  })
 }
 
 // Whether each of a whole write's other problems is named too.
@@ -68,13 +89,50 @@ pub spec fn is_real(named: WriteProblem, writes: [Write]) -> Bool {
     }
 }
 
+spec fn is_same_register(a: Write, b: Write) -> Bool {
+  a.record_type.value().full == b.record_type.value().full and a.address == b.address
+}
+
+// Whether this is the latest earlier write to the register of the one at `index`, or if it's none,
+// whether there's no such write.
+spec fn is_previous(previous: Int?, writes: [Write], index: Int) -> Bool {
+  require 0 <= index < writes.size
+
+  if previous is some(at)
+      and not (0 <= at < index and is_same_register(writes[at], writes[index])) {
+    return false
+  }
+
+  every i in (previous else -1) + 1..index { not is_same_register(writes[i], writes[index]) }
+}
+
+// Whether the field at position i of a change's frame has the number that the batch last sent to
+// its register, or if it sent none, the number in the reply. With both, it has to have both.
+spec fn is_kept(frames: [List<u8>], writes: [Write], index: Int, change: Change, i: Int) -> Bool {
+  require 0 <= index < writes.size, frames.size == writes.size
+
+  address = writes[index].address
+  number = number_in(frames[index], address, change.fields, i)
+  every at in 0..index {
+    if is_previous(at, writes, index) {
+      i < writes[at].fields().size
+        and number == number_in(frames[at], address, writes[at].fields(), i)
+    }
+  }
+    and if change.reply is some(reply) {
+      reply.size == frames[index].size and number == number_in(reply, address, change.fields, i)
+    } else {
+      not is_previous(none, writes, index)
+    }
+}
+
 pub fn build(writes: [Write]) -> List<List<u8>> fails BadBatch {
-  spec is_sound_so_far = every write in writes {
+  spec is_each_whole_sound = every write in writes {
     if write.contents is :whole(numbers) { is_sound(numbers) }
   }
 
-  claim if succeeds { is_sound_so_far }
-  claim if every write in writes { write.contents is :whole(_) } { succeeds == is_sound_so_far }
+  claim if succeeds { is_each_whole_sound }
+  claim if every write in writes { write.contents is :whole(_) } { succeeds == is_each_whole_sound }
   claim if fails bad {
     every index, write in writes {
       names_offenders(bad.problems, index, write) and names_flaws(bad.problems, index, write)
@@ -82,13 +140,42 @@ pub fn build(writes: [Write]) -> List<List<u8>> fails BadBatch {
   }
 
   claim if fails bad {
-    every each in bad.problems { is_real(each, writes) }
+    not bad.problems.is_empty() and every each in bad.problems { is_real(each, writes) }
+  }
+
+  // No flaw is named twice.
+  claim if fails bad and writes.size == 1 and writes[0].contents is :whole(numbers) {
+    bad.problems.size == numbers.flaws.size
+      or any i in 0..numbers.fields.size { not is_in_range(numbers, i) }
   }
 
   claim if succeeds {
     result.size == writes.size and every index, write in writes {
       if write.contents is :whole(numbers) {
         is_frame_of(result[index], write.command, write.address, numbers.fields, numbers.values)
+      }
+    }
+  }
+
+  // A change gets an ordinary frame, with its own numbers, that keeps its record's rules.
+  claim if succeeds {
+    every index, write in writes {
+      if write.contents is :change(change) {
+        any values: List<i128> {
+          is_frame_of(result[index], write.command, write.address, change.fields, values)
+            and change.is_met_by(values)
+        }
+      }
+    }
+  }
+
+  // It never alters a field that it doesn't name.
+  claim if succeeds {
+    every index, write in writes {
+      if write.contents is :change(change) {
+        every i, field in change.fields {
+          if change.keeps(field.name) { is_kept(result, writes, index, change, i) }
+        }
       }
     }
   }
@@ -100,14 +187,51 @@ pub fn build(writes: [Write]) -> List<List<u8>> fails BadBatch {
 
   var frames = List<List<u8>>()
   for index, write in writes {
+    invariant frames.size == index and every i in 0..index {
+      outcomes[i] is :sends(values)
+        and is_frame_of(frames[i], writes[i].command, writes[i].address, writes[i].fields(), values)
+    }
+
     :sends(values) = outcomes[index] else panic("no write was refused")
+    if values.size != write.fields().size { panic("a write sends a value for each field") }
     frames.push(framing.assemble(write.command, write.address, write.fields(), values))
   }
 
   frames
 }
 
+// Whether the outcome at this index is right for its write, given those before it.
+spec fn is_settled(outcomes: [Outcome], writes: [Write], index: Int) -> Bool {
+  require 0 <= index < outcomes.size <= writes.size
+
+  match writes[index].contents {
+    :whole(numbers) => is_outcome_of(outcomes[index], numbers)
+    :change(change) => match outcomes[index] {
+      :sends(values) => change.is_met_by(values)
+        and change.agrees_with_reply(writes[index].address, values)
+        and every at in 0..index {
+          if is_previous(at, writes, index) {
+            outcomes[at] is :sends(left) and change.is_kept_from(left, values)
+              or change.is_kept_from([], values)
+          }
+        }
+        and if change.reply is none and is_previous(none, writes, index) {
+          change.is_kept_from([], values)
+        }
+      :refused(problems) => change.has_offenders_in(problems)
+    }
+  }
+}
+
+spec fn has_problem(outcomes: [Outcome]) -> Bool {
+  any outcome in outcomes { outcome is :refused(problems) and not problems.is_empty() }
+}
+
 fn outcomes_of(writes: [Write]) -> List<Outcome> {
+  claim result.size == writes.size
+  claim every index in 0..writes.size { is_settled(result, writes, index) }
+  claim has_problem(result) or every outcome in result { outcome is :sends(_) }
+
   // Only a change looks back, so a batch that has none is spared the work.
   previous = if writes.any(write => write.contents is :change(_)) {
     previous_writes(writes)
@@ -117,6 +241,9 @@ fn outcomes_of(writes: [Write]) -> List<Outcome> {
 
   var outcomes = List<Outcome>()
   for index, write in writes {
+    invariant outcomes.size == index and every i in 0..index { is_settled(outcomes, writes, i) }
+    invariant has_problem(outcomes) or every each in outcomes { each is :sends(_) }
+
     outcome = match write.contents {
       :whole(numbers) => numbers.outcome()
       :change(change) => change.outcome(write.address, left_by(previous[index], outcomes))
@@ -130,15 +257,24 @@ fn outcomes_of(writes: [Write]) -> List<Outcome> {
 
 // For each write, finds the index of the latest earlier one to the same register.
 fn previous_writes(writes: [Write]) -> List<Int?> {
+  claim result.size == writes.size
+  claim every index, at in result { is_previous(at, writes, index) }
+
   var latest = Map<(Str, [u8]), Int>(), previous = List<Int?>()
   for index, write in writes {
-    previous.push(latest.put((write.record_type.value().full, write.address), index))
+    invariant previous.size == index and every i, at in previous { is_previous(at, writes, i) }
+    invariant every key, at in latest { 0 <= at < index and key == writes[at].target() }
+    invariant every i in 0..index { latest.get(writes[i].target()) is some(at) and at >= i }
+
+    previous.push(latest.put(write.target(), index))
   }
 
   previous
 }
 
 fn left_by(previous: Int?, outcomes: [Outcome]) -> Earlier {
+  proved require if previous is some(at) { 0 <= at < outcomes.size }
+
   index = previous else return :unwritten
   match outcomes[index] {
     :sends(values) => :left(index, values)
@@ -148,6 +284,22 @@ fn left_by(previous: Int?, outcomes: [Outcome]) -> Earlier {
 
 fn problems_in(writes: [Write], outcomes: [Outcome]) -> List<WriteProblem> {
   require outcomes.size == writes.size
+
+  claim every index, write in writes {
+    if outcomes[index] is :refused(problems) {
+      every problem in problems {
+        result.has(WriteProblem { index, register: write.register(), problem })
+      }
+    }
+  }
+
+  claim if writes.size == 1 and outcomes[0] is :refused(problems) { result.size == problems.size }
+  claim every each in result {
+    0 <= each.index < writes.size
+      and each.register == writes[each.index].register()
+      and outcomes[each.index] is :refused(problems)
+      and problems.has(each.problem)
+  }
 
   var found = List<WriteProblem>()
   for index, write in writes {

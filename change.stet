@@ -1,8 +1,9 @@
 // A write that names some of a register's fields, and keeps the rest.
 
 import ./field { Field }
-import ./framing
-import ./numbers { Numbers, Outcome, match_names }
+import ./framing { number_in }
+import ./numbers { Outcome, match_names }
+import ./packing { bits_in }
 import ./problem { Problem }
 
 pub data Change {
@@ -21,8 +22,61 @@ pub type Earlier = unwritten | left(write: Int, values: [i128]) | unknown
 
 pub fn Change.keeps(self, field: Str) -> Bool { not @named.any(((name, _)) => name == field) }
 
+// Whether these values have each of the change's numbers, and pass every test of the record's type.
+pub spec fn Change.is_met_by(self, values: [i128]) -> Bool {
+  values.size == @fields.size
+    and every i, field in @fields {
+      field.allows(values[i])
+        and every (name, value) in @named { name != field.name or values[i] == value }
+    }
+    and every (name, _) in @named { @fields.any(field => field.name == name) }
+    and every i, value in values { not @forbids(i, value) }
+    and @broken_rule(values) is none
+}
+
+// Whether each kept field has the source's number.
+pub spec fn Change.is_kept_from(self, source: [i128], values: [i128]) -> Bool {
+  values.size == @fields.size and every i, field in @fields {
+    if @keeps(field.name) { source.size == values.size and values[i] == source[i] }
+  }
+}
+
+// Whether any reply is as long as a frame, and each kept field has its number.
+pub spec fn Change.agrees_with_reply(self, address: [u8], values: [i128]) -> Bool {
+  reply = @reply else return true
+  reply.size == 1 + address.size + (bits_in(@fields) + 7) / 8
+    and values.size == @fields.size
+    and every i, field in @fields {
+      if @keeps(field.name) { values[i] == number_in(reply, address, @fields, i) }
+    }
+}
+
+// Whether each of its own numbers that's out of range is named.
+pub spec fn Change.has_offenders_in(self, problems: [Problem]) -> Bool {
+  every field in @fields {
+    every (name, value) in @named {
+      name != field.name
+        or field.allows(value)
+        or problems.has(:out_of_range(field.name, value, field.low, field.high))
+    }
+  }
+}
+
 // Works out what the change sends to the register at this address.
 pub fn Change.outcome(self, address: [u8], earlier: Earlier) -> Outcome {
+  claim if result is :sends(values) { @is_met_by(values) and @agrees_with_reply(address, values) }
+  claim if result is :sends(values) {
+    match earlier {
+      :unwritten => @reply is not none or @is_kept_from([], values)
+      :left(_, left) => @is_kept_from(left, values)
+      :unknown => @is_kept_from([], values)
+    }
+  }
+
+  claim if result is :refused(problems) {
+    @has_offenders_in(problems) and (earlier is :unknown or not problems.is_empty())
+  }
+
   var replied = List<i128>()
   if @reply is some(reply) {
     replied = framing.values_in(reply, address, @fields)
@@ -30,52 +84,79 @@ pub fn Change.outcome(self, address: [u8], earlier: Earlier) -> Outcome {
   }
 
   match earlier {
-    :unwritten => match @completed(replied).outcome() {
+    :unwritten => match @completed(replied) {
       :sends(values) => :sends(values)
       :refused(problems) => :refused(problems.map(problem => @blame_reply(problem)))
     }
-    :left(write, values) => {
+    :left(write, values) if replied.size == @fields.size == values.size => {
       differences = @disagreements(replied, write, values)
-      if differences.is_empty() { @completed(values).outcome() } else { @refused(differences) }
+      if differences.is_empty() { @completed(values) } else { @refused(differences) }
     }
+    :left(_, values) => @completed(values)
     // The mistake that made it unknown has been reported, and mustn't be again for each change.
     :unknown if @fields.any(field => @keeps(field.name)) => @refused([])
-    :unknown => @completed([]).outcome()
+    :unknown => @completed([])
   }
 }
 
 // Names each kept field whose number in the reply isn't the one that this write left.
-fn Change.disagreements(self, replied: [i128], write: Int, values: [i128]) -> List<Problem> {
+fn Change.disagreements(self, replied: [i128], write: Int, left: [i128]) -> List<Problem> {
+  require replied.size == @fields.size, left.size == @fields.size
+
+  claim result.is_empty() == every i, field in @fields {
+    if @keeps(field.name) { replied[i] == left[i] }
+  }
+
   var problems = List<Problem>()
   for i, field in @fields {
-    if replied.get(i) is some(in_reply) and values.get(i) is some(left) {
-      if in_reply != left and @keeps(field.name) {
-        problems.push(:reply_disagrees(field.name, in_reply, write, left))
-      }
+    if replied[i] != left[i] and @keeps(field.name) {
+      problems.push(:reply_disagrees(field.name, replied[i], write, left[i]))
     }
   }
 
   problems
 }
 
-// Checks the change as if it had also named each kept field that the source has a number for.
-fn Change.completed(self, source: [i128]) -> Numbers {
+// Checks the change as if it had also named each kept field, with its number in the source. With an
+// empty source, those fields have no value.
+fn Change.completed(self, source: [i128]) -> Outcome {
+  claim if result is :sends(values) { @is_met_by(values) and @is_kept_from(source, values) }
+  claim if result is :refused(problems) { @has_offenders_in(problems) and not problems.is_empty() }
+
   var named = @own_numbers()
-  for i, field in @fields {
-    if @keeps(field.name) and source.get(i) is some(value) { named.push((field.name, value)) }
+  if source.size == @fields.size {
+    for i, field in @fields {
+      invariant every (name, value) in @named { named.has((name, value)) }
+      invariant every j in 0..i {
+        if @keeps(@fields[j].name) { named.has((@fields[j].name, source[j])) }
+      }
+
+      if @keeps(field.name) { named.push((field.name, source[i])) }
+    }
   }
 
-  match_names(@fields, named, @is_forbidden, @broken_rule)
+  match_names(@fields, named, (i, value) => @forbids(i, value), @broken_rule).outcome()
 }
 
 // Refuses the change for any problems in its own names and numbers, and then for these reasons.
 // Its kept fields and the record's rules aren't tried.
 fn Change.refused(self, reasons: [Problem]) -> Outcome {
-  own = match_names(@fields, @own_numbers(), @is_forbidden, _ => none)
+  claim result is :refused(problems)
+    and @has_offenders_in(problems)
+    and problems.size >= reasons.size
+
+  own = match_names(@fields, @own_numbers(), (i, value) => @forbids(i, value), _ => none)
   :refused(own.problems().filter(problem => problem is not :missing_field(_)) + reasons)
 }
 
+// The proofs go through this. An invariant that calls the stored function itself isn't proved in a
+// program that has no changes.
+fn Change.forbids(self, index: Int, value: i128) -> Bool { @is_forbidden(index, value) }
+
 fn Change.own_numbers(self) -> List<(Str, i128)> {
+  claim result.size == @named.size
+    and every i, (name, value) in @named { result[i].0 == name and result[i].1 == value }
+
   var named = List<(Str, i128)>()
   for (name, value) in @named { named.push((name, value)) }
   named

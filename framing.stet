@@ -21,6 +21,12 @@ pub spec fn is_frame_of(
     and every position in bits_in(fields)..8 * body.size { bit_at(body, position) == 0 }
 }
 
+// The number in the bits of the field at this index, in a frame or a reply.
+pub spec fn number_in(frame: [u8], address: [u8], fields: [Field], index: Int) -> Int {
+  if not (0 <= index < fields.size and address.size < frame.size) { return 0 }
+  value_at(frame[1 + address.size..], fields, index)
+}
+
 pub fn assemble(command: u8, address: [u8], fields: [Field], values: [i128]) -> List<u8> {
   require values.size == fields.size
   proved require every i, field in fields { field.allows(values[i]) }

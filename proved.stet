@@ -170,6 +170,33 @@ pub fn unpack_any_reply(register: Register<Clocks>, reply: [u8]) -> Clocks {
   register.unpack(reply)
 }
 
+// Whatever a change names and whatever its reply is, each field of the record in its frame has the
+// number that was given for it, or else the reply's.
+pub fn change_any_names(
+  register: Register<Clocks>,
+  command: u8,
+  named: [(Str, i128)],
+  reply: [u8],
+) -> Clocks {
+  spec body = reply[min(1 + register.address.size, reply.size)..]
+
+  claim if succeeds {
+    is_given_or(named, "div", number_at(body, 0, 3, false), result.div)
+      and is_given_or(named, "low", number_at(body, 3, 3, false), result.low)
+      and is_given_or(named, "high", number_at(body, 6, 3, false), result.high)
+      and is_given_or(named, "div2", number_at(body, 9, 3, false), result.div2)
+  }
+
+  frames = build([register.change(command, named, reply)])
+  register.unpack(frames[0])
+}
+
+// Whether the value is the one that's given for this field, or if none is, the kept one.
+spec fn is_given_or(named: [(Str, i128)], field: Str, kept: Int, value: Int) -> Bool {
+  every (name, given) in named { name != field or value == given }
+    and (value == kept or any (name, _) in named { name == field })
+}
+
 // These two samples have the kinds of field that Control lacks.
 pub type Channel = distinct u8 where it <= 3
 pub data Unsigned { channel: Channel, count: Size, a: u16, b: u32, c: u64 } where count <= 1000

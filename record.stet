@@ -93,9 +93,12 @@ pub fn is_forbidden<R: Record>(index: Int, value: i128) -> Bool {
 // Returns the first of the record's own rules that these values break. Those rules relate fields,
 // so they're only tried on a whole record of good values.
 pub fn broken_rule<R: Record>(values: [i128]) -> Problem? {
-  is_each_fine = values.size == fields_of<R>.size
-    and every i, field in fields_of<R> { field.allows(values[i]) and R.accepts(i, values[i]) }
-  if not is_each_fine { return none }
+  fields = fields_of<R>
+  if values.size != fields.size { return none }
+  for i, field in fields {
+    if not (field.allows(values[i]) and R.accepts(i, values[i])) { return none }
+  }
+
   _ = R.from_numbers(values) catch broken { return broken }
   none
 }
