@@ -1,0 +1,46 @@
+#!/bin/sh
+# Builds batches of a million changes over 50,000 addresses, from a program that imports the package.
+# They take a second or two, where a search for each change's earlier write would take minutes.
+set -e
+
+package=$PWD
+work=$(mktemp -d)
+trap 'rm -rf "$work"' EXIT
+cd "$work"
+mkdir src
+head -n 1 "$package/package.stet" > package.stet
+stet add "$package" bench/register_frames > added.log 2>&1
+
+cat > src/main.stet <<'END'
+import bench/register_frames { Register, Write, build }
+
+data Pair { kept: u16, swept: u8 }
+
+const address_count = 50_000
+
+// Each register's reply has its own address in the field that's kept.
+fn sweep(count: Int, first_value: i128) -> List<Write> {
+  List.filled_by(count, i => {
+    address = u16(i % address_count).be_bytes()
+    register = Register<Pair> { address }
+    if i >= address_count { return register.change(2, [("swept", i / address_count)]) }
+    register.change(2, [("swept", first_value)], concat([[0, 0, 0], address, [0xff]]))
+  })
+}
+
+fn main() {
+  count = Env.args()[0].to_int() else panic("the argument is a count")
+  var right = 0
+  for i, frame in build(sweep(count, 0)) {
+    address = u16(i % address_count).be_bytes()
+    if frame == concat([[2], address, address, [u8(i / address_count)]]) { right += 1 }
+  }
+
+  // A mistake at the start of each register's sweep is reported once.
+  _ = build(sweep(count, 256)) catch bad {
+    Console.print("{right} frames, {bad.problems.size} problems")
+  }
+}
+END
+stet build > build.log 2>&1 || { cat build.log; exit 1; }
+test "$(timeout 60 tmp/main 1000000)" = "1000000 frames, 50000 problems"
