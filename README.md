@@ -36,10 +36,44 @@ demo/main.stet is a longer program, which talks to a simulated board.
 | `Register<R> { address }` | Names a register whose contents are an R. The address is any number of bytes. |
 | `register.write(command, record)` | Describes a write, for a batch. |
 | `register.write_values(command, named)` | The same, from unchecked `(name, number)` pairs, one for each field. A Bool's number is 0 or 1. |
+| `register.change(command, named, reply)` | Describes a write of unchecked numbers for any of the fields, or none, which keeps the rest. The reply can be left out. |
 | `build(writes)` | Returns a frame for each write. If any has a problem, it builds none, and fails with a `BadBatch` that lists the problems. A batch can mix registers. |
 | `register.frame(command, record)` | Returns the frame for one record, and can't fail. |
 | `register.read_request(command)` | Returns the command and the address, and then zeros for the chip to answer over. |
 | `register.unpack(reply)` | Returns the record in a frame, or in a reply of the same length, ignoring the command, the address and the padding. It fails with a `BadReply` if the length is wrong or the values break the type's rules. |
+
+## Changing some fields
+A change gets an ordinary frame, in which the fields that it doesn't name are kept. Here `spi.transfer` stands for your driver.
+
+```stet
+// Read the register, and keep the reply as bytes. It needn't unpack, so a bad field can be mended.
+reply = spi.transfer(control.read_request(0x03))  // ff ff b1 7f: mode 5, gain 17, enable 0
+
+// Change its gain.
+frames = build([control.change(write, [("gain", 9)], reply)])  // 02 20 a9 00
+
+// Or enable it, and then sweep its gain. Each change keeps what the one before it leaves.
+var writes = [control.change(write, [("enable", 1)], reply)].list()
+for gain in 0..=31 { writes.push(control.change(write, [("gain", gain)])) }
+sweep = build(writes)  // 02 20 b1 80, 02 20 a0 80, 02 20 a1 80, ..., 02 20 bf 80
+```
+
+Kept numbers come from the batch's latest earlier write of any kind to the same register, which means the same record type and address, whatever the command. If there's none, they come from the reply, and with neither, each has no value. If there are both, they have to agree on every kept field. A reply's command, address and padding are ignored, and so is its number for a field that you name.
+
+- **Nothing is remembered between batches.** Once you've sent a batch, an older reply is out of date, so read the register again.
+- **A batch can't tell apart twin chips,** since their registers have the same types and addresses. Give each chip its own batch.
+- **A batch can't know that two record types share one register.** A change of one type doesn't see a write of the other, and may undo it.
+
+A change is checked as if you had given its kept numbers by name too, so the record's rules are tried on every frame. It can also have these problems:
+
+| `Problem` | Its text |
+|-|-|
+| `:reply_out_of_range(field, value, low, high)` | `in the reply, rate = 0 is outside 1..=1000` |
+| `:reply_forbidden(field, value)` | `in the reply, tap = 3 is forbidden by its type` |
+| `:wrong_reply_size(expected, actual)` | `the reply has 3 bytes, not 4` |
+| `:reply_disagrees(field, in_reply, write, left)` | `gain = 17 in the reply, but write 0 leaves 9` |
+
+With either of the last two, the change is otherwise checked only for its own names and numbers, and those problems come first. After a write with any problem, its register's contents are unknown until a write that gives every field has none. Meanwhile a change that keeps a field is checked only for its own names and numbers and its reply's length, so a sweep doesn't repeat one mistake.
 
 ## Frames and widths
 A frame is the command byte, the address, and then the fields in declared order, most significant bit first. Zeros fill the last byte.
@@ -70,7 +104,9 @@ For any list of fields, and any values:
 - A field's width is the fewest bits, at least one, that hold its range.
 - A frame has the command, the address, and each value in its own bits, in order and most significant bit first. After the address, it's as long as the sum of the widths rounded up to whole bytes, and its padding is zero.
 - Unpacking a frame gives the values that it was built from.
-- `build` gives a frame for each write, however many there are, exactly when every value is in range and no write has another problem. If it refuses a batch, it names every value that's out of range with its field, and each write's other problems, and nothing else.
+- For a batch without changes, `build` gives a frame for each write, however many there are, exactly when every value is in range and no write has another problem. If it refuses one, it names every value that's out of range with its field, and each write's other problems, and nothing else.
+- Among changes, the other writes get those same frames and problems, and a batch with such a problem is refused. A refusal always has a problem, and names each of a change's own numbers that's out of range.
+- If a batch is built, each change has an ordinary frame, with the numbers that it names, and with every field in range. Each field that it keeps has the number in the batch's latest earlier frame to that register, if there is one, and the number in its reply, if it has one. It always has one or the other. That good changes are accepted is only tested.
 - `read_request` has the whole command and address, and then as many zero bytes as the fields take.
 
 For any list of rules:
@@ -82,8 +118,12 @@ Those proofs stop at the lists. The step from a record type to them is generic, 
 - The fourth has rules that aren't ranges, on its fields' types and between its fields. No reply makes `unpack` panic, and one is accepted exactly when it has the right size and its values keep every rule.
 - For that sample, no names or numbers make `write_values` panic. A write is only built if each field is given a number by its exact name, no name is left over, and the numbers keep every rule. Its frame then has those numbers. For one order of the names, it's also proved that all such numbers are accepted.
 - For that sample, in any reply and in a write with that order of names, a rule between fields is only blamed when every field is fine by itself. A refusal of such values then has one problem, which holds the first rule that's broken, and every field's name and number as they came, in declared order.
+- For that sample, in a batch of one change with any names and any reply, each field of the record that its frame unpacks to has the number that was given for it, or else the reply's.
 
 ## What's only tested
+- That a change's frame keeps the rules that aren't ranges. It's proved to pass the checks that the change brings from its record type, but not that those are the right ones.
+- That two record types are always told apart, which goes by their full names.
+- A change's other problems, when a register's contents are unknown, and that a change doesn't make `build` panic. Random batches are compared with a plain version, and a script builds a million changes over 50,000 addresses.
 - All of that generic step for other types, including a record of 20 fields, and records and a type with 24 rules. That covers which of a record's rules is named, and the numbers beside it.
 - Finding a field's rules, on its record, its type and the types beneath that, and knowing the size and sign of each type. So it's only tested that a type without a width stops the build, and so does one that skips a field or doesn't lend its fields.
 - That a name is refused when it's repeated with the same number.
@@ -91,4 +131,4 @@ Those proofs stop at the lists. The step from a record type to them is generic, 
 
 `frame` checks on every call that a record's numbers are in their ranges, and would panic if they weren't.
 
-**Your own rules can panic.** They run on whatever is in a reply or given to `write_values`. A plain condition that can't be worked out, such as `a / b < 2` when b is 0, just counts as broken. But a panic inside a function that the rule calls, whether it's yours or Stet's, as in `a.pow(b) <= 1000`, or inside a closure, an `every` or an `any`, is a panic of `unpack` or `write_values`. Write `must not panic` at the top of your program, and `stet prove` will point out such a rule.
+**Your own rules can panic.** They run on whatever is in a reply or given to `write_values` or `change`. A plain condition that can't be worked out, such as `a / b < 2` when b is 0, just counts as broken. But a panic inside a function that the rule calls, whether it's yours or Stet's, as in `a.pow(b) <= 1000`, or inside a closure, an `every` or an `any`, is a panic of `unpack` or `write_values`, or for a change, of `build`. Write `must not panic` at the top of a program that unpacks the register, and `stet prove` will point out such a rule. It reports any call of `build` too, whatever your rules are.

@@ -1,5 +1,5 @@
-// Sets up a sensor board, reads a register back, and has a bad batch refused. The board is
-// simulated, so this needs no hardware.
+// Sets up a sensor board, reads a register back, sweeps one of its fields, and has a bad batch
+// refused. The board is simulated, so this needs no hardware.
 
 import register_frames { Register, build }
 
@@ -45,8 +45,15 @@ fn main() {
     _ = board.transfer(frame)
   }
 
-  found = control.unpack(board.transfer(control.read_request(read)))
+  reply = board.transfer(control.read_request(read))
+  found = control.unpack(reply)
   Console.print("read back mode {found.mode}, gain {found.gain}, enable {found.enable}")
+
+  // Each change sets the gain, and keeps the other fields as the chip has them.
+  for frame in build([0, 1, 31].map(gain => control.change(write, [("gain", gain)], reply))) {
+    Console.print("swept {hex(frame)}")
+    _ = board.transfer(frame)
+  }
 
   // Numbers from a file or a sweep go in by name, and are checked along with the whole batch.
   _ = build([

@@ -107,6 +107,13 @@ test "a sweep can use one reply, but two changes from it can't undo each other" 
   ]) == "write 1 (Control): gain = 17 in the reply, but write 0 leaves 9"
 }
 
+test "the README's sweep keeps what its first change leaves" {
+  var writes = [control.change(write, [("enable", 1)], reply_a)].list()
+  for gain in 0..=31 { writes.push(control.change(write, [("gain", gain)])) }
+  expect build(writes).map(frame => Int(frame[2]) * 256 + frame[3])
+    == [0xb180].list() + List.filled_by(32, gain => 0xa080 + 256 * gain)
+}
+
 test "each kept field that differs is named after the change's own problems, with the latest write" {
   expect problems_of([
     control.write(write, Control { mode: 0, gain: 0, enable: true }),
