@@ -20,7 +20,11 @@ pub data Change {
 // What a batch has put in a register, before a change to it.
 pub type Earlier = unwritten | left(write: Int, values: [i128]) | unknown
 
-pub fn Change.keeps(self, field: Str) -> Bool { not @named.any(((name, _)) => name == field) }
+pub fn Change.keeps(self, field: Str) -> Bool {
+  claim result == every (name, _) in @named { name != field }
+
+  not @named.any(((name, _)) => name == field)
+}
 
 // Whether these values have each of the change's numbers, and pass every test of the record's type.
 pub spec fn Change.is_met_by(self, values: [i128]) -> Bool {
@@ -126,7 +130,6 @@ fn Change.completed(self, source: [i128]) -> Outcome {
   var named = @own_numbers()
   if source.size == @fields.size {
     for i, field in @fields {
-      invariant every (name, value) in @named { named.has((name, value)) }
       invariant every j in 0..i {
         if @keeps(@fields[j].name) { named.has((@fields[j].name, source[j])) }
       }

@@ -120,7 +120,6 @@ pub fn match_names(
   for index, field in declared {
     // The claims above hold of the fields so far.
     invariant values.size == fields.size
-    invariant every i, each in fields { named.has((each.name, values[i])) }
     invariant every each in declared[..index] {
       every (name, value) in named { name != each.name or is_paired(fields, values, each, value) }
     }
@@ -131,11 +130,6 @@ pub fn match_names(
 
     invariant if flaws.is_empty() {
       every i in 0..values.size { not is_forbidden(i, values[i]) }
-    }
-
-    invariant if is_each_named_once {
-      every flaw in flaws { flaw is :forbidden(_, _) }
-        and (flaws.is_empty() or any i in 0..values.size { is_forbidden(i, values[i]) })
     }
 
     given = named.filter(((name, _)) => name == field.name)
@@ -153,10 +147,6 @@ pub fn match_names(
         fields[i] == field and values[i] == given[i - before.size].1
       }
 
-      invariant if flaws.is_empty() {
-        every i, each in values { not is_forbidden(i, each) }
-      }
-
       invariant if is_each_named_once {
         every flaw in flaws { flaw is :forbidden(_, _) }
           and (flaws.is_empty() or any i in 0..values.size { is_forbidden(i, values[i]) })
@@ -172,7 +162,6 @@ pub fn match_names(
 
   spec known_flaws = flaws
   for (name, _) in named {
-    invariant if flaws.is_empty() { known_flaws.is_empty() }
     invariant flaws == known_flaws
       or any (each, _) in named { not declared.any(field => field.name == each) }
 
