@@ -1,0 +1,25 @@
+#!/bin/sh
+# A program that builds a batch proves some of the package's claims again. One that has no changes
+# stores none of a change's functions, so those proofs differ from the package's own.
+set -e
+
+package=$PWD
+work=$(mktemp -d)
+trap 'rm -rf "$work"' EXIT
+cd "$work"
+mkdir src
+head -n 1 "$package/package.stet" > package.stet
+stet add "$package" bench/register_frames > added.log 2>&1
+
+cat > src/main.stet <<'END'
+import bench/register_frames { Register, build }
+
+data Control { gain: u8, enable: Bool }
+
+fn main() {
+  control = Register<Control> { address: [0x20] }
+  frames = build([control.write_values(2, [("gain", Env.args().size), ("enable", 1)])])
+  Console.print("{frames.size}")
+}
+END
+stet prove > prove.log 2>&1 || { cat prove.log; exit 1; }
