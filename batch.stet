@@ -2,17 +2,17 @@
 
 must only panic explicitly
 
-import lasting { Lasting }
 import ./change { Change, Earlier }
 import ./field { Field }
 import ./framing { is_frame_of, number_in }
 import ./numbers { Numbers, Outcome, is_in_range, is_outcome_of, is_sound }
 import ./problem { Problem, is_offense }
-import ./record { TypeNames }
 
-// A write to a register of any type, whose values may be out of range.
+// A write to a register of any type, whose values may be out of range. `register` is that type's
+// name, for errors, and `record_type` is its full name, which no other type shares.
 pub type Write {
-  internal record_type: Lasting<TypeNames>,
+  internal register: Text,
+  internal record_type: Text,
   internal command: u8,
   internal address: List<u8>,
   internal contents: Contents,
@@ -21,10 +21,8 @@ pub type Write {
 // A change is boxed so that it doesn't make the other writes larger.
 pub type Contents = whole(Numbers) | change(Box<Change>)
 
-internal fn Write.register(self) -> Str { @record_type.value().short }
-
 // Two writes are to the same register if these are equal.
-fn Write.target(self) -> (Str, [u8]) { (@record_type.value().full, @address) }
+fn Write.target(self) -> (Str, [u8]) { (@record_type, @address) }
 
 fn Write.fields(self) -> [Field] {
   match @contents {
@@ -67,7 +65,7 @@ spec fn is_named_if_outside(
 ) -> Bool {
   field.low <= value <= field.high or problems.has(WriteProblem {
     index,
-    register: write.register(),
+    register: write.register,
     problem: :out_of_range(field.name, value, field.low, field.high),
   })
 }
@@ -76,21 +74,21 @@ spec fn is_named_if_outside(
 pub spec fn names_flaws(problems: [WriteProblem], index: Int, write: Write) -> Bool {
   :whole(numbers) = write.contents else return true
   every problem in numbers.flaws {
-    problems.has(WriteProblem { index, register: write.register(), problem })
+    problems.has(WriteProblem { index, register: write.register, problem })
   }
 }
 
 // Whether the batch has the write that's named, and if that's a whole one, really has this problem.
 pub spec fn is_real(named: WriteProblem, writes: [Write]) -> Bool {
   write = writes.get(named.index) else return false
-  named.register == write.register()
+  named.register == write.register
     and if write.contents is :whole(numbers) {
       numbers.flaws.has(named.problem) or is_offense(named.problem, numbers.fields, numbers.values)
     }
 }
 
 spec fn is_same_register(a: Write, b: Write) -> Bool {
-  a.record_type.value().full == b.record_type.value().full and a.address == b.address
+  a.record_type == b.record_type and a.address == b.address
 }
 
 // Whether this is the latest earlier write to the register of the one at `index`, or if it's none,
@@ -178,6 +176,14 @@ pub fn build(writes: [Write]) -> List<List<u8>> fails BadBatch {
         }
       }
     }
+  }
+
+  // A good batch without changes is built as it stands, which saves a copy of each write's values.
+  if writes.all(write => write.contents is :whole(numbers) and numbers.problems().is_empty()) {
+    return writes.map(write => {
+      :whole(numbers) = write.contents else panic("each write is whole")
+      framing.assemble(write.command, write.address, numbers.fields, numbers.values)
+    })
   }
 
   outcomes = outcomes_of(writes)
@@ -288,7 +294,7 @@ fn problems_in(writes: [Write], outcomes: [Outcome]) -> List<WriteProblem> {
   claim every index, write in writes {
     if outcomes[index] is :refused(problems) {
       every problem in problems {
-        result.has(WriteProblem { index, register: write.register(), problem })
+        result.has(WriteProblem { index, register: write.register, problem })
       }
     }
   }
@@ -296,7 +302,7 @@ fn problems_in(writes: [Write], outcomes: [Outcome]) -> List<WriteProblem> {
   claim if writes.size == 1 and outcomes[0] is :refused(problems) { result.size == problems.size }
   claim every each in result {
     0 <= each.index < writes.size
-      and each.register == writes[each.index].register()
+      and each.register == writes[each.index].register
       and outcomes[each.index] is :refused(problems)
       and problems.has(each.problem)
   }
@@ -304,11 +310,7 @@ fn problems_in(writes: [Write], outcomes: [Outcome]) -> List<WriteProblem> {
   var found = List<WriteProblem>()
   for index, write in writes {
     :refused(problems) = outcomes[index] else continue
-    found.append(problems.map(problem => WriteProblem {
-      index,
-      register: write.register(),
-      problem,
-    }))
+    found.append(problems.map(problem => WriteProblem { index, register: write.register, problem }))
   }
 
   found

@@ -1,6 +1,5 @@
 // Reads the fields of any record type, and their values, in declared order.
 
-import lasting { Lasting }
 import type_parts { Refused }
 import ./field { Field }
 import ./problem { Problem }
@@ -77,13 +76,6 @@ every record of Scalar is Record {
 
 // This is worked out when a program is built, so a type that's refused stops the build.
 pub const fields_of<R: Record>: [Field] = R.read_fields()
-
-// Errors give a record type's short name, and its full name tells it from every other.
-pub data TypeNames { short: Text, full: Text }
-
-// Each write points at these, since a copy for each would slow a large batch.
-pub const names_of<R: Record>: Lasting<TypeNames> =
-  lasting.of(TypeNames { short: R.type_name(), full: R.full_name() })
 
 // Whether a value is in the range of the field at this index, and yet isn't one of its type's.
 pub fn is_forbidden<R: Record>(index: Int, value: i128) -> Bool {

@@ -8,13 +8,13 @@ pub module
 must be proved
 must only panic explicitly
 
-import ./batch
+import ./batch { Contents }
 import ./change { Change }
 import ./framing { is_frame_of }
 import ./numbers { Numbers, is_paired, is_sound, match_names }
 import ./packing { bits_in }
 import ./problem { range_problems }
-import ./record { broken_rule, fields_of, is_forbidden, names_of }
+import ./record { broken_rule, fields_of, is_forbidden }
 
 // A record whose fields are Bools, or integers with ranges. A program that uses any other type as
 // a register isn't built.
@@ -44,7 +44,7 @@ pub fn Register.frame(self, command: u8, contents: R) -> List<u8> {
 
 // Describes a write of this record, for `build`.
 pub fn Register.write(self, command: u8, contents: R) -> Write {
-  claim result.register() == R.type_name()
+  claim result.register == R.type_name()
     and result.command == command
     and result.address == @address
   claim result.contents is :whole(sent)
@@ -56,7 +56,7 @@ pub fn Register.write(self, command: u8, contents: R) -> Write {
   values = contents.to_numbers()
   if values.size != fields.size { panic("a record has a value for each field") }
   numbers = Numbers { fields, values, flaws: [] }
-  Write { record_type: names_of<R>, command, address: @address, contents: :whole(numbers) }
+  @write_of(command, :whole(numbers))
 }
 
 // Describes a write of numbers that haven't been checked, such as those from a file or a sweep.
@@ -64,7 +64,7 @@ pub fn Register.write(self, command: u8, contents: R) -> Write {
 // what's wrong with them.
 pub fn Register.write_values(self, command: u8, named: [(Str, i128)]) -> Write {
   claim never panics
-  claim result.register() == R.type_name()
+  claim result.register == R.type_name()
     and result.command == command
     and result.address == @address
 
@@ -89,7 +89,7 @@ pub fn Register.write_values(self, command: u8, named: [(Str, i128)]) -> Write {
   }
 
   numbers = match_names(fields_of<R>, named, is_forbidden<R>, broken_rule<R>)
-  Write { record_type: names_of<R>, command, address: @address, contents: :whole(numbers) }
+  @write_of(command, :whole(numbers))
 }
 
 // Describes a write that gives unchecked numbers to any of the fields, and keeps the rest as the
@@ -104,7 +104,17 @@ pub fn Register.change(self, command: u8, named: [(Str, i128)], reply: [u8]? = n
     broken_rule: broken_rule<R>,
   }
 
-  Write { record_type: names_of<R>, command, address: @address, contents: :change(Box.of(change)) }
+  @write_of(command, :change(Box.of(change)))
+}
+
+fn Register.write_of(self, command: u8, take contents: Contents) -> Write {
+  Write {
+    register: R.type_name(),
+    record_type: R.full_name(),
+    command,
+    address: @address,
+    contents,
+  }
 }
 
 // Builds a frame for each write, in order. If any write has a problem, it builds none, and fails
