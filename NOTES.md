@@ -1,5 +1,8 @@
 # Notes
 
+## Open question
+Should a change use defaults when it has neither a reply nor an earlier write? You asked for a default wherever a field has no value, but there it would overwrite a field that you didn't name, whatever the chip holds, and rule 8 forbids that. So a change never uses a default, and each such field still has no value. To send the defaults, write by name.
+
 ## Rules that must always hold
 1. Unpacking a frame that was built from a record gives me that record.
 2. The chip gets the command, the address, and then my fields in declared order, most significant bit first.
@@ -10,13 +13,19 @@
 7. When a batch or a reply is refused for a rule of the record, I'm told a rule that's really broken, and every field's value just as I gave it or the chip sent it.
 8. A change never alters a field that I didn't name. In its frame, each has the number that the batch last sent to that register, or if it sent none, the number in my reply.
 9. Every frame that a batch builds unpacks to a record that keeps all of its type's rules.
-10. A batch without changes gives the same frames and problems as it did before there were changes.
+10. A batch without changes, in which no default is used, gives the same frames and problems as it did before there were changes.
+11. A number that I give is never replaced by a default, even if it's 0 or out of range.
+12. Good numbers by name that leave out some defaults give the same frame as the record that leaves out those fields.
 
 ## Other rules
 - The command byte and the address come on top of the fields' length.
 - An address has any number of bytes.
 - Padding follows the last field, in the low bits of the last byte. For a chip that wants it first, begin the record with a reserved field.
 - Unchecked values enter a batch by name, as plain numbers, since a record can't hold one that's outside its range.
+- In a write by name, a field that's left out gets the default that its record declares. Without one it has no value, even if 0 would suit it.
+- A default that's used counts as if I had given its number by name, for every rule here. A Bool's is 0 or 1.
+- A default that's out of range or forbidden is only a problem when it's used. Its type is still a good register.
+- A name that matches no field is a problem, even if every field has a number or a default.
 - A range that its field's type can't hold, as in `i16 where 0 <= it <= 65535`, is refused.
 - A pattern on the record, such as `level is 0..=10`, isn't a field's range. Like the record's other rules, it's tried once every field is fine by itself. The first that's broken is named, and then every field with its number, in declared order. A Bool's number is 0 or 1.
 - A panic inside one of the user's own rules is a panic of `unpack` or `write_values`, or for a change, of `build`, even if it's in one of Stet's functions that the rule calls.
@@ -28,7 +37,7 @@
 - A reply or a write whose values are bad names its out-of-range fields first.
 - A type whose line for `Record` has a `skip` is refused, since that field wouldn't come back from its frame.
 - Two writes are to the same register if they have the same record type, and not merely one of the same name, and the same address. Their commands don't matter.
-- A change keeps the fields that it doesn't name from the batch's latest earlier write to its register, or else from its reply. With neither, each has no value.
+- A change keeps the fields that it doesn't name from the batch's latest earlier write to its register, or else from its reply. With neither, each has no value, even if it has a default.
 - A reply's command, address and padding are ignored, and so is its number for a field that the change names. Its other numbers only count as values of the batch, for rule 4, once they're kept.
 - If a change has both an earlier write and a reply, each kept field in which they differ is a problem, in declared order.
 - A change is checked as if its kept numbers had been given by name too. If one that's kept from a reply is out of range or forbidden, its problem begins `in the reply, `. A record's broken rule never does.
