@@ -138,7 +138,8 @@ fn Change.completed(self, source: [i128]) -> Outcome {
     }
   }
 
-  match_names(@fields, named, (i, value) => @forbids(i, value), @broken_rule).outcome()
+  // A default could alter a field that the change doesn't name, so none is used.
+  match_names(@fields, named, _ => none, (i, value) => @forbids(i, value), @broken_rule).outcome()
 }
 
 // Refuses the change for any problems in its own names and numbers, and then for these reasons.
@@ -148,7 +149,7 @@ fn Change.refused(self, reasons: [Problem]) -> Outcome {
     and @has_offenders_in(problems)
     and problems.size >= reasons.size
 
-  own = match_names(@fields, @own_numbers(), (i, value) => @forbids(i, value), _ => none)
+  own = match_names(@fields, @own_numbers(), _ => none, (i, value) => @forbids(i, value), _ => none)
   :refused(own.problems().filter(problem => problem is not :missing_field(_)) + reasons)
 }
 

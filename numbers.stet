@@ -68,16 +68,35 @@ pub spec fn agrees_with(named: [(Str, i128)], fields: [Field], values: [i128]) -
   }
 }
 
-// Puts the numbers in the order of the declared fields. The two functions answer for the record's
-// type, as those of the same names in record.stet do.
+// Whether no number is given for this field, and the value is its default.
+pub spec fn is_defaulted(
+  declared: [Field],
+  named: [(Str, i128)],
+  default_number: fn(Int) -> i128?,
+  field: Field,
+  value: i128,
+) -> Bool {
+  every (name, _) in named { name != field.name }
+    and any i, each in declared { each == field and default_number(i) == value }
+}
+
+// Puts the numbers in the order of the declared fields, and gives a field that has none its
+// default. The three functions answer for the record's type, as those of the same names in
+// record.stet do.
 pub fn match_names(
   declared: [Field],
   named: [(Str, i128)],
+  default_number: fn(Int) -> i128?,
   is_forbidden: fn(Int, i128) -> Bool,
   broken_rule: fn([i128]) -> Problem?,
 ) -> Numbers {
-  // A field only gets a number that was given by its exact name, and gets each one that was.
-  claim every i, field in result.fields { named.has((field.name, result.values[i])) }
+  // A field gets each number that was given by its exact name. Its only other number is its
+  // default, and that only if none was given.
+  claim every i, field in result.fields {
+    named.has((field.name, result.values[i]))
+      or is_defaulted(declared, named, default_number, field, result.values[i])
+  }
+
   claim every field in declared {
     every (name, value) in named {
       name != field.name or is_paired(result.fields, result.values, field, value)
@@ -132,7 +151,8 @@ pub fn match_names(
       every i in 0..values.size { not is_forbidden(i, values[i]) }
     }
 
-    given = named.filter(((name, _)) => name == field.name)
+    var given = named.filter(((name, _)) => name == field.name)
+    if given.is_empty() and default_number(index) is some(value) { given.push((field.name, value)) }
     if given.is_empty() { flaws.push(:missing_field(field.name)) }
     if given.size > 1 { flaws.push(:repeated_field(field.name)) }
     spec was_flawless = flaws.is_empty()

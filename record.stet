@@ -14,6 +14,9 @@ pub trait Record: Owned reads, builds {
   internal read_fields() -> List<Field> fails Refused uses nothing
   internal to_numbers(self) -> List<i128> uses nothing
 
+  // The default of the field at this index, if it has one. It may break the record's rules.
+  internal default_number(index: Int) -> i128? uses nothing
+
   // Whether the type of the field at this index has this value.
   internal accepts(index: Int, number: i128) -> Bool uses nothing
 
@@ -54,6 +57,14 @@ every record of Scalar is Record {
     var numbers = List<i128>()
     for part in Self { numbers.push(self[part].to_number()) }
     numbers
+  }
+
+  fn default_number(index: Int) -> i128? {
+    for part in Self {
+      if part.index == index { return part.default().map(value => value.to_number()) }
+    }
+
+    panic("the index is a field's")
   }
 
   fn accepts(index: Int, number: i128) -> Bool {

@@ -11,7 +11,7 @@ must only panic explicitly
 import ./batch { Contents }
 import ./change { Change }
 import ./framing { is_frame_of }
-import ./numbers { Numbers, is_paired, is_sound, match_names }
+import ./numbers { Numbers, is_defaulted, is_paired, is_sound, match_names }
 import ./packing { bits_in }
 import ./problem { range_problems }
 import ./record { broken_rule, fields_of, is_forbidden }
@@ -60,17 +60,21 @@ pub fn Register.write(self, command: u8, contents: R) -> Write {
 }
 
 // Describes a write of numbers that haven't been checked, such as those from a file or a sweep.
-// Each field needs one, by name and in any order, and a Bool's is 0 or 1. It's `build` that reports
-// what's wrong with them.
+// Each field needs one, by name and in any order, unless its record declares a default for it. A
+// Bool's is 0 or 1. It's `build` that reports what's wrong with them.
 pub fn Register.write_values(self, command: u8, named: [(Str, i128)]) -> Write {
   claim never panics
   claim result.register == R.type_name()
     and result.command == command
     and result.address == @address
 
-  // A field only gets a number that was given by its exact name, and gets each one that was.
+  // A field gets each number that was given by its exact name. Its only other number is its
+  // default, and that only if none was given.
   claim result.contents is :whole(Numbers { fields, values, .. })
-    and every i, field in fields { named.has((field.name, values[i])) }
+    and every i, field in fields {
+      named.has((field.name, values[i]))
+        or is_defaulted(fields_of<R>, named, R.default_number, field, values[i])
+    }
     and every field in fields_of<R> {
       every (name, value) in named {
         name != field.name or is_paired(fields, values, field, value)
@@ -88,13 +92,14 @@ pub fn Register.write_values(self, command: u8, named: [(Str, i128)]) -> Write {
     every i, value in sent.values { R.accepts(i, value) } and R.from_numbers(sent.values) returns _
   }
 
-  numbers = match_names(fields_of<R>, named, is_forbidden<R>, broken_rule<R>)
+  numbers = match_names(fields_of<R>, named, R.default_number, is_forbidden<R>, broken_rule<R>)
   @write_of(command, :whole(numbers))
 }
 
 // Describes a write that gives unchecked numbers to any of the fields, and keeps the rest as the
 // batch's latest earlier write to this register leaves them. If there's none, they come from
-// `reply`, which is the bytes that the chip sent. If there are both, they have to agree.
+// `reply`, which is the bytes that the chip sent. If there are both, they have to agree. It never
+// uses a default, which could alter a field that it doesn't name.
 pub fn Register.change(self, command: u8, named: [(Str, i128)], reply: [u8]? = none) -> Write {
   change = Change {
     fields: fields_of<R>,
