@@ -1,12 +1,17 @@
 // Runs batches of every kind of write against a slow version that's written from the rules alone.
 
 import random
-import register_frames { Problem, Register, Write, WriteProblem, build }
-import ./board { Taps, taps_problems }
+import register_frames { Problem, Record, Register, Write, WriteProblem, build }
+import ./board { Divider, Mode, Taps, taps_problems }
 
 const names: List<Text> = ["gain", "tap", "gain2"]
 
-// A step is a write to the Taps at an address. Its reply has three numbers, in this many bytes.
+// This is Taps with two defaults.
+data Preset { gain: Mode, tap: Divider = 4, gain2: Divider = 2 } where gain <= tap, tap != gain2
+
+const preset_defaults: List<(Text, i128)> = [("tap", 4), ("gain2", 2)]
+
+// A step is a write to the register at an address. Its reply has three numbers, in this many bytes.
 type Kind = record | by_name | change
 data Reply { values: List<i128>, size: Size }
 data Step { kind: Kind, command: u8, address: u8, named: List<(Text, i128)>, reply: Reply? }
@@ -18,8 +23,8 @@ fn frame_of(command: u8, address: u8, values: [i128]) -> List<u8> {
 
 fn Step.gives(self, field: Str) -> Bool { @named.any(((name, _)) => name == field) }
 
-fn Step.write(self) -> Write {
-  register = Register<Taps> { address: [@address] }
+fn Step.write<R: Record>(self) -> Write {
+  register = Register<R> { address: [@address] }
   var named = List<(Str, i128)>()
   for (name, value) in @named { named.push((name, value)) }
   match @kind {
@@ -82,8 +87,11 @@ fn whole_result(named: [(Text, i128)], own_count: Int) -> Result {
   Result { problems, left }
 }
 
-fn result_of(step: Step, before: [Step], results: [Result]) -> Result {
-  if step.kind != :change { return whole_result(step.named, step.named.size) }
+fn result_of(step: Step, before: [Step], results: [Result], defaults: [(Text, i128)]) -> Result {
+  if step.kind != :change {
+    given = step.named + defaults.filter(((field, _)) => not step.gives(field))
+    return whole_result(given, given.size)
+  }
 
   own = problems_with(step.named, step.named.size, false)
   if step.reply is some(reply) and reply.size != 4 {
@@ -115,11 +123,13 @@ fn result_of(step: Step, before: [Step], results: [Result]) -> Result {
 // built.
 const good: List<List<i128>> = [[0, 4, 0], [1, 4, 0], [0, 5, 2], [2, 2, 5]]
 
-fn draw_step(edit rng: random.Rng, mistake_rate: Int) -> Step {
+fn draw_step(edit rng: random.Rng, mistake_rate: Int, defaults: [(Text, i128)]) -> Step {
   kind = [Kind.record, :by_name, :change, :change, :change, :change][rng.below(6)]
   var named = List<(Text, i128)>()
   for i, value in good[rng.below(good.size)] {
     if kind == :change and rng.below(2) == 0 { continue }
+    has_default = defaults.any(((field, _)) => field == names[i])
+    if kind == :by_name and has_default and rng.below(2) == 0 { continue }
     is_mistaken = kind != :record and rng.below(100) < mistake_rate
     named.push((names[i], if is_mistaken { rng.below(10) - 1 } else { value }))
   }
@@ -145,32 +155,34 @@ fn draw_step(edit rng: random.Rng, mistake_rate: Int) -> Step {
   }
 }
 
-test "batches with changes match a plain version" {
+test "batches with changes match a plain version" { compare_batches<Taps>("Taps", []) }
+
+test "batches with defaults match a plain version" {
+  compare_batches<Preset>("Preset", preset_defaults)
+}
+
+fn compare_batches<R: Record>(register: Str, defaults: [(Text, i128)]) {
   var rng = random.new(14), built_count = 0
   for round in 0..10_000 {
     var steps = List<Step>(), results = List<Result>()
     var frames = List<List<u8>>(), problems = List<WriteProblem>()
     for index in 0..1 + rng.below(10) {
-      step = draw_step(edit rng, [0, 5, 25][round % 3])
-      result = result_of(step, steps, results)
-      for problem in result.problems {
-        problems.push(WriteProblem { index, register: "Taps", problem })
-      }
+      step = draw_step(edit rng, [0, 5, 25][round % 3], defaults)
+      result = result_of(step, steps, results, defaults)
+      for problem in result.problems { problems.push(WriteProblem { index, register, problem }) }
 
       if result.left is some(left) { frames.push(frame_of(step.command, step.address, left)) }
       steps.push(step)
       results.push(result)
     }
 
-    built = build(steps.map(step => step.write())) catch bad {
+    built = build(steps.map(step => step.write<R>())) catch bad {
       expect not problems.is_empty() and bad.problems == problems
       continue
     }
 
     expect problems.is_empty() and built == frames
-    for frame in built {
-      expect Register<Taps> { address: [0] }.unpack(frame) succeeds
-    }
+    for frame in built { expect Register<R> { address: [0] }.unpack(frame) succeeds }
 
     built_count += 1
   }
