@@ -116,11 +116,12 @@ pub fn match_names(
   }
 
   // With the right names, the only flaws are forbidden values, or else a broken rule.
-  spec is_each_named_once = every field in declared {
+  spec has_one_number_each = every i, field in declared {
     named.count(((name, _)) => name == field.name) == 1
+      or default_number(i) is not none and every (name, _) in named { name != field.name }
   }
 
-  claim if is_each_named_once
+  claim if has_one_number_each
       and every (name, _) in named { declared.any(field => field.name == name) } {
     result.fields == declared
       and agrees_with(named, declared, result.values)
@@ -143,7 +144,7 @@ pub fn match_names(
       every (name, value) in named { name != each.name or is_paired(fields, values, each, value) }
     }
 
-    invariant if flaws.is_empty() or is_each_named_once {
+    invariant if flaws.is_empty() or has_one_number_each {
       fields == declared[..index] and agrees_with(named, fields, values)
     }
 
@@ -167,7 +168,7 @@ pub fn match_names(
         fields[i] == field and values[i] == given[i - before.size].1
       }
 
-      invariant if is_each_named_once {
+      invariant if has_one_number_each {
         every flaw in flaws { flaw is :forbidden(_, _) }
           and (flaws.is_empty() or any i in 0..values.size { is_forbidden(i, values[i]) })
       }
