@@ -1,6 +1,7 @@
 #!/bin/sh
 # Builds batches of a million changes over 50,000 addresses, from a program that imports the package.
 # They take a second or two, where a search for each change's earlier write would take minutes.
+# It also builds a million writes by name that leave out a default.
 set -e
 
 package=$PWD
@@ -14,7 +15,7 @@ stet add "$package" bench/register_frames > added.log 2>&1
 cat > src/main.stet <<'END'
 import bench/register_frames { Register, Write, build }
 
-data Pair { kept: u16, swept: u8 }
+data Pair { kept: u16 = 0x1234, swept: u8 }
 
 const address_count = 50_000
 
@@ -40,7 +41,12 @@ fn main() {
   _ = build(sweep(count, 256)) catch bad {
     Console.print("{right} frames, {bad.problems.size} problems")
   }
+
+  register = Register<Pair> { address: [] }
+  frames = build(List.filled_by(count, i => register.write_values(2, [("swept", i % 256)])))
+  Console.print("{frames.count(frame => frame[..3] == [2, 0x12, 0x34])} defaults")
 }
 END
 stet build > build.log 2>&1 || { cat build.log; exit 1; }
-test "$(timeout 60 tmp/main 1000000)" = "1000000 frames, 50000 problems"
+test "$(timeout 60 tmp/main 1000000)" = "1000000 frames, 50000 problems
+1000000 defaults"
