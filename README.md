@@ -35,12 +35,27 @@ demo/main.stet is a longer program, which talks to a simulated board.
 |-|-|
 | `Register<R> { address }` | Names a register whose contents are an R. The address is any number of bytes. |
 | `register.write(command, record)` | Describes a write, for a batch. |
-| `register.write_values(command, named)` | The same, from unchecked `(name, number)` pairs, one for each field. A Bool's number is 0 or 1. |
+| `register.write_values(command, named)` | The same, from unchecked `(name, number)` pairs, one for each field. A field that has a default can be left out. A Bool's number is 0 or 1. |
 | `register.change(command, named, reply)` | Describes a write of unchecked numbers for any of the fields, or none, which keeps the rest. The reply can be left out. |
 | `build(writes)` | Returns a frame for each write. If any has a problem, it builds none, and fails with a `BadBatch` that lists the problems. A batch can mix registers. |
 | `register.frame(command, record)` | Returns the frame for one record, and can't fail. |
 | `register.read_request(command)` | Returns the command and the address, and then zeros for the chip to answer over. |
 | `register.unpack(reply)` | Returns the record in a frame, or in a reply of the same length, ignoring the command, the address and the padding. It fails with a `BadReply` if the length is wrong or the values break the type's rules. |
+
+## Leaving out defaults
+A write by name can leave out any field that has a default, such as its reserved bits, just as a record can.
+
+```stet
+data Filter { reserved: Int = 0, cutoff: Int, bypass: Bool = true, bias: Int = -3 }
+  where 0 <= reserved <= 3, 0 <= cutoff <= 31, -8 <= bias <= 7
+
+const filter = Register<Filter> { address: [0x40] }
+
+// This is the frame of `Filter { cutoff: 17 }`.
+frames = build([filter.write_values(write, [("cutoff", 17)])])  // 02 40 23 d0
+```
+
+A default counts as if you had given its number by name, so it's checked when it's used, and only then. It never replaces a number that you give. A field without one still needs a number, and a name that matches no field is still a problem.
 
 ## Changing some fields
 A change gets an ordinary frame, in which the fields that it doesn't name are kept. Here `spi.transfer` stands for your driver.
@@ -58,7 +73,7 @@ for gain in 0..=31 { writes.push(control.change(write, [("gain", gain)])) }
 sweep = build(writes)  // 02 20 b1 80, 02 20 a0 80, 02 20 a1 80, ..., 02 20 bf 80
 ```
 
-Kept numbers come from the batch's latest earlier write of any kind to the same register, which means the same record type and address, whatever the command. If there's none, they come from the reply, and with neither, each has no value. If there are both, they have to agree on every kept field. A reply's command, address and padding are ignored, and so is its number for a field that you name.
+Kept numbers come from the batch's latest earlier write of any kind to the same register, which means the same record type and address, whatever the command. If there's none, they come from the reply, and with neither, each has no value. A change never uses a default, since that could alter a field that you didn't name. If there are both, they have to agree on every kept field. A reply's command, address and padding are ignored, and so is its number for a field that you name.
 
 - **Nothing is remembered between batches.** Once you've sent a batch, an older reply is out of date, so read the register again.
 - **A batch can't tell apart twin chips,** since their registers have the same types and addresses. Give each chip its own batch.
@@ -96,7 +111,7 @@ A field takes the fewest bits that hold all of its range. The range can be on th
 - **Narrowing a range can narrow the field.** If the data sheet gives a field five bits but allows only 0 to 10, write `where 0 <= it <= 31, it is 0..=10`. Rules that aren't plain ranges are enforced, but don't change a width.
 - **Put such a rule on the field's type,** so that every value that breaks it is named. A record's own rules that aren't plain ranges are only tried once every field is fine by itself. The first that's broken is named, and then every field with its number, in declared order: ``the fields break the rule `low <= high` (low = 20, high = -3)``. A program can read those from the problem, which is `:broken_rule(rule, values)` with a `(name, number)` pair for each field.
 - **Put commas between ranges.** `mode <= 7 and gain <= 31` can't be read as a range. A `u8` under such a rule is refused until it has a range of its own, so that it isn't taken for 8 bits by mistake.
-- **Reserved bits** are a field like any other, which you can give a default of 0.
+- **Reserved bits** are a field like any other, which you can give a default of 0, and then leave out of a record or a write by name.
 - **A record that's declared with `type`** has to lend its fields, unless they're all `pub`, even if it never leaves its module: `Control is register_frames.Record { may read, build }`. Begin that line with `pub` if other modules use it as a register. A `data` record needs no such line.
 
 ## What's proved
@@ -113,12 +128,13 @@ For any list of rules:
 - A field's range is just what its range rules all allow, in whatever order they come. Its type supplies a limit that they don't state, and never changes one that they do.
 - It has a width exactly when some value is in that range, its type's size and sign allow all of it, and either both limits are stated, or its type is sized and every rule is a plain range. For an unsigned type, the low limit of 0 counts as stated.
 
-Those proofs stop at the lists. The step from a record type to them is generic, and is proved only for the four sample records in proved.stet, with any command, address and values:
+Those proofs stop at the lists. The step from a record type to them is generic, and is proved only for the five sample records in proved.stet, with any command, address and values:
 - Three samples have every integer type between them, a Bool, and a refined and a distinct type. `frame` gives bits that were worked out by hand, unpacking them returns the record, and neither call panics. For one of them, a record also comes back from `write` and `build`.
 - The fourth has rules that aren't ranges, on its fields' types and between its fields. No reply makes `unpack` panic, and one is accepted exactly when it has the right size and its values keep every rule.
 - For that sample, no names or numbers make `write_values` panic. A write is only built if each field is given a number by its exact name, no name is left over, and the numbers keep every rule. Its frame then has those numbers. For one order of the names, it's also proved that all such numbers are accepted.
 - For that sample, in any reply and in a write with that order of names, a rule between fields is only blamed when every field is fine by itself. A refusal of such values then has one problem, which holds the first rule that's broken, and every field's name and number as they came, in declared order.
 - For that sample, in a batch of one change with any names and any reply, each field of the record that its frame unpacks to has the number that was given for it, or else the reply's.
+- The fifth has the ranges and defaults of the Filter above. No names or numbers make `write_values` panic. If a write by name is built, no name is left over, the cutoff was given, and each field has the number that was given for it, or its default if none was. A good cutoff, alone or after a good bias, is always accepted, and gets the frame of the record that gives just those.
 
 ## What's only tested
 - That a change's frame keeps the rules that aren't ranges. It's proved to pass the checks that the change brings from its record type, but not that those are the right ones.
@@ -126,9 +142,12 @@ Those proofs stop at the lists. The step from a record type to them is generic, 
 - A change's other problems, when a register's contents are unknown, and that a change doesn't make `build` panic. Random batches are compared with a plain version, and a script builds a million changes over 50,000 addresses.
 - All of that generic step for other types, including a record of 20 fields, and records and a type with 24 rules. That covers which of a record's rules is named, and the numbers beside it.
 - Finding a field's rules, on its record, its type and the types beneath that, and knowing the size and sign of each type. So it's only tested that a type without a width stops the build, and so does one that skips a field or doesn't lend its fields.
+- Other records' defaults, the problems that a default can have, and that good numbers are accepted whichever defaults they leave out.
 - That a name is refused when it's repeated with the same number.
 - Which problem is named for a bad name, a value that its type forbids or a reply's value that's out of range, the order of problems, and the wording of errors.
 
 `frame` checks on every call that a record's numbers are in their ranges, and would panic if they weren't.
+
+Stet doesn't build a record whose default breaks its field's own type. It can miss that if the default is computed from a type parameter, and then using that default is a panic of `write_values`.
 
 **Your own rules can panic.** They run on whatever is in a reply or given to `write_values` or `change`. A plain condition that can't be worked out, such as `a / b < 2` when b is 0, just counts as broken. But a panic inside a function that the rule calls, whether it's yours or Stet's, as in `a.pow(b) <= 1000`, or inside a closure, an `every` or an `any`, is a panic of `unpack` or `write_values`, or for a change, of `build`. Write `must not panic` at the top of a program that unpacks the register, and `stet prove` will point out such a rule. It reports any call of `build` too, whatever your rules are.
