@@ -115,39 +115,49 @@ A field takes the fewest bits that hold all of its range. The range can be on th
 - **A record that's declared with `type`** has to lend its fields, unless they're all `pub`, even if it never leaves its module: `Control is register_frames.Record { may read, build }`. Begin that line with `pub` if other modules use it as a register. A `data` record needs no such line.
 
 ## What's proved
-For any list of fields, and any values:
+The package reads your record type into a list of fields, each with a range, and then works on that list. The work on the list is proved for every register. Reading the type is proved for five sample records, and only tested for others, such as yours. A proof only rules out a panic where it says so below.
+
+**Frames,** for any fields and values:
 - A field's width is the fewest bits, at least one, that hold its range.
 - A frame has the command, the address, and each value in its own bits, in order and most significant bit first. After the address, it's as long as the sum of the widths rounded up to whole bytes, and its padding is zero.
 - Unpacking a frame gives the values that it was built from.
-- For a batch without changes, `build` gives a frame for each write, however many there are, exactly when every value is in range and no write has another problem. If it refuses one, it names every value that's out of range with its field, and each write's other problems, and nothing else.
-- Among changes, the other writes get those same frames and problems, and a batch with such a problem is refused. A refusal always has a problem, and names each of a change's own numbers that's out of range.
-- If a batch is built, each change has an ordinary frame, with the numbers that it names, and with every field in range. Each field that it keeps has the number in the batch's latest earlier frame to that register, if there is one, and the number in its reply, if it has one. It always has one or the other. That good changes are accepted is only tested.
 - `read_request` has the whole command and address, and then as many zero bytes as the fields take.
 
-For any list of rules:
-- A field's range is just what its range rules all allow, in whatever order they come. Its type supplies a limit that they don't state, and never changes one that they do.
-- It has a width exactly when some value is in that range, its type's size and sign allow all of it, and either both limits are stated, or its type is sized and every rule is a plain range. For an unsigned type, the low limit of 0 counts as stated.
+**Batches,** of any size:
+- A batch without changes is built exactly when every value is in range and no write has another problem, such as a bad name. Each write then gets its frame. A refusal names every value that's out of range with its field, and each write's other problems, and nothing else.
+- Changes in a batch don't affect the other writes' frames or problems, and any of those problems still stops the batch.
+- A refusal always has a problem, and names each number that you gave a change that's out of range.
+- A change's frame has the numbers that you gave it, and every field is in range.
+- A field that a change keeps has its number from the batch's latest earlier frame to that register, or else from the reply. If there are both, they agree, and if there's neither, the batch isn't built.
 
-Those proofs stop at the lists. The step from a record type to them is generic, and is proved only for the five sample records in proved.stet, with any command, address and values:
-- Three samples have every integer type between them, a Bool, and a refined and a distinct type. `frame` gives bits that were worked out by hand, unpacking them returns the record, and neither call panics. For one of them, a record also comes back from `write` and `build`.
-- The fourth has rules that aren't ranges, on its fields' types and between its fields. No reply makes `unpack` panic, and one is accepted exactly when it has the right size and its values keep every rule.
-- For that sample, no names or numbers make `write_values` panic. A write is only built if each field is given a number by its exact name, no name is left over, and the numbers keep every rule. Its frame then has those numbers. For one order of the names, it's also proved that all such numbers are accepted.
-- For that sample, in any reply and in a write with that order of names, a rule between fields is only blamed when every field is fine by itself. A refusal of such values then has one problem, which holds the first rule that's broken, and every field's name and number as they came, in declared order.
-- For that sample, in a batch of one change with any names and any reply, each field of the record that its frame unpacks to has the number that was given for it, or else the reply's.
-- The fifth has the ranges and defaults of the Filter above. No names or numbers make `write_values` panic. If a write by name is built, no name is left over, the cutoff was given, and each field has the number that was given for it, or its default if none was. A good cutoff, alone or after a good bias, is always accepted, and gets the frame of the record that gives just those.
+**Ranges,** for any rules:
+- A field's range is just what its range rules all allow, in whatever order they come. Its type supplies a limit that they don't state, and never changes one that they do.
+- A field has a width exactly when its range is known, isn't empty, and fits its type's size and sign. It's known if both limits are stated, or if its type has a size, as `u8` does, and every rule is a plain range. For an unsigned type, the low limit of 0 counts as stated.
+
+**The sample records,** which are in proved.stet, with any command, address and values:
+- Three have every integer type between them, a Bool, and a refined and a distinct type. `frame` gives bits that were worked out by hand, unpacking them returns the record, and neither call panics. For one of them, a record also comes back from `write` and `build`.
+- Clocks has rules that aren't ranges, on its fields' types and between its fields.
+  - A reply is accepted exactly when it has the right size and its values keep every rule. `unpack` never panics.
+  - A write by name is only built if every name is a field's and every rule is kept. Its frame then has the numbers that you gave. `write_values` never panics.
+  - With all four names in one particular order, numbers that keep every rule are always accepted.
+  - In such a write or in any reply, a rule between fields is only blamed when every field is fine by itself. It's then the only problem, and gives the first rule that's broken, and every field's name and number in declared order.
+  - If a batch of one change with a reply is built, each field has the number that you gave it, or else the reply's.
+- Filter has the ranges and defaults shown above.
+  - A write by name is only built if every name is a field's and the cutoff is given. Each field then has the number that you gave it, or else its default. `write_values` never panics.
+  - A good cutoff, alone or after a good bias, is always accepted, and gets the same frame as the record that gives just those.
 
 ## What's only tested
-- That a change's frame keeps the rules that aren't ranges. It's proved to pass the checks that the change brings from its record type, but not that those are the right ones.
-- That two record types are always told apart, which goes by their full names.
-- A change's other problems, when a register's contents are unknown, and that a change doesn't make `build` panic. Random batches are compared with a plain version, and a script builds a million changes over 50,000 addresses.
-- All of that generic step for other types, including a record of 20 fields, and records and a type with 24 rules. That covers which of a record's rules is named, and the numbers beside it.
+- Reading any other record type, with its defaults, and naming the rule of it that's broken. The tests include a record of 20 fields, and records and a type with 24 rules.
 - Finding a field's rules, on its record, its type and the types beneath that, and knowing the size and sign of each type. So it's only tested that a type without a width stops the build, and so does one that skips a field or doesn't lend its fields.
-- Other records' defaults, the problems that a default can have, and that good numbers are accepted whichever defaults they leave out.
-- That a name is refused when it's repeated with the same number.
+- That a write by name is refused if it leaves out a field that has no default, other than Filter's cutoff, or if it repeats a name with the same number.
+- The problems that a default can have, and that good numbers are accepted whichever defaults they leave out.
+- That `build` doesn't panic on a change, or on a batch of several writes. A script builds a million changes over 50,000 addresses.
+- That two writes count as being to the same register just when they have the same record type and address. The proofs compare a name that each write carries for its type, and don't check that name.
+- That a good change is accepted, that its frame has the command and address that you gave, and that it keeps the rules that aren't ranges. A change's other problems are only tested too, as is when a register's contents are unknown. Random batches are compared with a plain version.
 - Which problem is named for a bad name, a value that its type forbids or a reply's value that's out of range, the order of problems, and the wording of errors.
 
 `frame` checks on every call that a record's numbers are in their ranges, and would panic if they weren't.
 
 Stet doesn't build a record whose default breaks its field's own type. It can miss that if the default is computed from a type parameter, and then using that default is a panic of `write_values`.
 
-**Your own rules can panic.** They run on whatever is in a reply or given to `write_values` or `change`. A plain condition that can't be worked out, such as `a / b < 2` when b is 0, just counts as broken. But a panic inside a function that the rule calls, whether it's yours or Stet's, as in `a.pow(b) <= 1000`, or inside a closure, an `every` or an `any`, is a panic of `unpack` or `write_values`, or for a change, of `build`. Write `must not panic` at the top of a program that unpacks the register, and `stet prove` will point out such a rule. It reports any call of `build` too, whatever your rules are.
+**Your own rules can panic.** They run on whatever is in a reply or given to `write_values` or `change`. Most conditions that can't be worked out, such as `a / b < 2` when b is 0, just count as broken. But a rule can panic in arithmetic on an `i128`, as in `i128(a) * i128(b) <= 1000`, in a function that it calls, whether that's yours or Stet's, as in `a.pow(b) <= 1000`, or in a closure, an `every` or an `any`. That's a panic of `unpack` or `write_values`, or for a change, of `build`. Write `must not panic` at the top of a program that unpacks the register, and `stet prove` will point out such a rule. It reports any call of `build` or `frame` too, whatever your rules are.
