@@ -95,6 +95,34 @@ expect summary<TightFirst>() == "trim -4..=3 in 3"
 expect summary<TightLast>() == "trim -4..=3 in 3"
 expect summary<TightType>() == "mode 0..=7 in 3"
 
+data Quiet { reserved: Int = 0, cutoff: Int }
+  where 0 <= reserved <= 7, 0 <= cutoff <= 31, reserved == 0
+
+type LowGain = Gain where it <= 10
+type Bias = Int where -8 <= it <= 7
+type Octet = Int where 0 <= it <= 255
+
+data Capped { mode: Mode, gain: Gain, enable: Bool } where gain <= 10
+data CappedByType { mode: Mode, gain: LowGain, enable: Bool }
+data Positive { bias: Bias, enable: Bool } where bias >= 0
+data Octets { a: Octet, b: Octet } where a <= 7, b <= 31
+
+// The first sentence of a type's error.
+fn reason<R: Record>() -> Text { refusal<R>().cut_text(". ").0 }
+
+test "a field whose ranges give two widths is refused" {
+  expect reason<Quiet>()
+    == "Quiet.reserved has no bit width, since its ranges give both 1 and 3 bits"
+  expect reason<Capped>() == "Capped.gain has no bit width, since its ranges give both 4 and 5 bits"
+  expect reason<CappedByType>()
+    == "CappedByType.gain has no bit width, since its ranges give both 4 and 5 bits"
+  expect reason<Positive>()
+    == "Positive.bias has no bit width, since its ranges give both 3 and 4 bits"
+  expect reason<TightType>()
+    == "TightType.mode has no bit width, since its ranges give both 3 and 6 bits"
+  expect reason<Octets>() == "Octets.a has no bit width, since its ranges give both 3 and 8 bits"
+}
+
 data Reading { level: i16, is_ready: Bool } where 0 <= level <= 65535
 data Offset { trim: u16 } where -2048 <= trim <= 2047
 data Sample { level: u8 } where level <= 1023

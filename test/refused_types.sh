@@ -46,6 +46,8 @@ expect_refused 'data Control { enable: Bool, gain: Int }' 'Control.gain has no b
 expect_refused 'data Control { enable: Bool, gain: F64 }' 'the part `gain` is an `F64`'
 expect_refused 'data Control { enable: Bool, gain: Gain? }' \
   "A register's field has to be a Bool, or an integer with a range"
+expect_refused 'data Control { enable: Bool, gain: Gain } where gain <= 10' \
+  'Control.gain has no bit width, since its ranges give both 4 and 9 bits.'
 
 # The error for a missing width names the field, and the condition that it advises gives it one.
 expect_advice_works() {
