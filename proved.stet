@@ -1,10 +1,12 @@
 // Laws about several calls. This file is only here for its proofs, and users can't import it.
 
+import type_parts { Rule }
 import ./field { Field }
 import ./framing
 import ./packing { bit_at, number_at }
 import ./record { fields_of }
 import ./register_frames { BadBatch, BadReply, Problem, Register, WriteProblem, build }
+import ./scalar { Limits, NoWidth }
 
 // For any fields, and any values in their ranges, unpacking undoes packing.
 pub fn pack_then_unpack(fields: [Field], values: [i128]) -> List<i128> {
@@ -29,6 +31,16 @@ pub fn assemble_then_read(
   claim result is some(found) and found == values
 
   framing.values_in(framing.assemble(command, address, fields, values), address, fields)
+}
+
+// Once a field's rules state both of its limits, more rules may have it refused, but never give it
+// another width, which would move the fields after it.
+pub fn add_rules(limits: Limits, rules: [Rule], name: Str) -> (Field, Field) fails NoWidth {
+  claim if succeeds and limits.states_both_ends() { result.0.width == result.1.width }
+
+  before = limits.range()
+  after = limits.with_rules(rules, name).range()
+  (Field.new(name, before.0, before.1), Field.new(name, after.0, after.1))
 }
 
 // Generic code is proved for each type that it's given, so this stands for a user's register.

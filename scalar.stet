@@ -26,6 +26,8 @@ pub type Limits {
   other_rule: Text? = none,
 }
 
+pub spec fn Limits.states_both_ends(self) -> Bool { @low is not none and @high is not none }
+
 // Whether a number is within the limits that are stated.
 spec fn is_within(limits: Limits, number: Int) -> Bool {
   (limits.low else number) <= number <= (limits.high else number)
