@@ -16,6 +16,7 @@ Should a change use defaults when it has neither a reply nor an earlier write? Y
 10. A batch without changes, in which no default is used, gives the same frames and problems as it did before there were changes.
 11. A number that I give is never replaced by a default, even if it's 0 or out of range.
 12. Good numbers by name that leave out some defaults give the same frame as the record that leaves out those fields.
+13. If two range rules disagree about a field's width, the type is refused. Every type that's accepted has the range that its rules all allow, and the frames that this gives.
 
 ## Other rules
 - The command byte and the address come on top of the fields' length.
@@ -29,7 +30,8 @@ Should a change use defaults when it has neither a reply nor an earlier write? Y
 - A range that its field's type can't hold, as in `i16 where 0 <= it <= 65535`, is refused.
 - A pattern on the record, such as `level is 0..=10`, isn't a field's range. Like the record's other rules, it's tried once every field is fine by itself. The first that's broken is named, and then every field with its number, in declared order. A Bool's number is 0 or 1.
 - A panic inside one of the user's own rules is a panic of `unpack` or `write_values`, or for a change, of `build`, even if it's in one of Stet's functions that the rule calls.
-- Where several range rules apply to a field, its range is what they all allow, and its width comes from that.
+- Where several range rules apply to a field, its range is what they all allow, and its width comes from that. The type is refused if the lowest low limit and the highest high limit that they state take more bits. An end that no rule states comes from the field's type.
+- A field is only refused for two widths if nothing else is wrong with it. A type's error is that of its first field that's refused.
 - A range of a single value, such as `it == 0`, takes at least one bit.
 - `Size` has no width by itself, like `Int`, though it has a limit of 2^56. So a rule may reach past the top of either, or the bottom of an `Int`. The field has the rule's width, and a value that the type can't hold is forbidden.
 - A tuple can be a register. Errors call it `tuple`, and its fields are named by their positions.

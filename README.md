@@ -106,12 +106,14 @@ A field takes the fewest bits that hold all of its range. The range can be on th
 | `Int where -8 <= it <= 7` | 4, in two's complement |
 | `u8`, `u16`, `u32`, `u64`, `i8`, `i16` or `i32` | As its name says |
 | A range that reaches past one of those types, as in `i16 where 0 <= it <= 65535`, or below 0 on a `Size` | The program isn't built, since the rule and the type give different widths. |
+| Ranges that give two widths, as with `gain <= 10` on a record whose gain is a five-bit `Gain` | The program isn't built, since the tighter one would move every later field. |
 | An `Int` or an `i128` that lacks either limit, a `Size` with no high limit, a float, or anything that's neither an integer nor a Bool | The program isn't built, and the error names the field. |
 
-- **Narrowing a range can narrow the field.** If the data sheet gives a field five bits but allows only 0 to 10, write `where 0 <= it <= 31, it is 0..=10`. Rules that aren't plain ranges are enforced, but don't change a width.
+- **A field's ranges have to agree on its width.** Its range is what they all allow, on its record, its type and the types beneath. The lowest low limit and the highest high limit that they state mustn't take more bits than that. So `gain <= 20` is fine on a `Gain`. The size of a `u8` isn't a rule, and only supplies an end that no rule states.
+- **To allow fewer values in the same bits, use a pattern.** If the data sheet gives a field five bits but allows only 0 to 10, write `where 0 <= it <= 31, it is 0..=10`. Rules that aren't plain ranges are enforced, but don't change a width.
 - **Put such a rule on the field's type,** so that every value that breaks it is named. A record's own rules that aren't plain ranges are only tried once every field is fine by itself. The first that's broken is named, and then every field with its number, in declared order: ``the fields break the rule `low <= high` (low = 20, high = -3)``. A program can read those from the problem, which is `:broken_rule(rule, values)` with a `(name, number)` pair for each field.
 - **Put commas between ranges.** `mode <= 7 and gain <= 31` can't be read as a range. A `u8` under such a rule is refused until it has a range of its own, so that it isn't taken for 8 bits by mistake.
-- **Reserved bits** are a field like any other, which you can give a default of 0, and then leave out of a record or a write by name.
+- **Reserved bits** are a field like any other, which you can give a default of 0, and then leave out of a record or a write by name. To keep them clear, add `reserved is 0`, and not `reserved == 0`, which is a range of one bit.
 - **A record that's declared with `type`** has to lend its fields, unless they're all `pub`, even if it never leaves its module: `Control is register_frames.Record { may read, build }`. Begin that line with `pub` if other modules use it as a register. A `data` record needs no such line.
 
 ## What's proved
@@ -132,7 +134,8 @@ The package reads your record type into a list of fields, each with a range, and
 
 **Ranges,** for any rules:
 - A field's range is just what its range rules all allow, in whatever order they come. Its type supplies a limit that they don't state, and never changes one that they do.
-- A field has a width exactly when its range is known, isn't empty, and fits its type's size and sign. It's known if both limits are stated, or if its type has a size, as `u8` does, and every rule is a plain range. For an unsigned type, the low limit of 0 counts as stated.
+- A field has a width exactly when its range is known, isn't empty, fits its type's size and sign, and takes as many bits as the loosest limits that its rules state. It's known if both limits are stated, or if its type has a size, as `u8` does, and every rule is a plain range. For an unsigned type, the low limit of 0 counts as stated.
+- Once a field has a width and its rules state both limits, more rules may have it refused, but never give it another width.
 
 **The sample records,** which are in proved.stet, with any command, address and values:
 - Three have every integer type between them, a Bool, and a refined and a distinct type. `frame` gives bits that were worked out by hand, unpacking them returns the record, and neither call panics. For one of them, a record also comes back from `write` and `build`.

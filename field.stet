@@ -22,16 +22,37 @@ pub spec fn fits(number: Int, width: Int, is_signed: Bool) -> Bool {
   }
 }
 
+// Whether this is the fewest bits, at least one, that hold every number from low to high.
+pub spec fn is_width_of(width: Int, low: Int, high: Int) -> Bool {
+  fits(low, width, low < 0)
+    and fits(high, width, low < 0)
+    and not (fits(low, width - 1, low < 0) and fits(high, width - 1, low < 0))
+}
+
 // Makes a field of the fewest bits that hold every number from low to high.
 pub fn Field.new(name: Str, low: i128, high: i128) -> Field {
   require low <= high
 
   claim result.name == name and result.low == low and result.high == high
-  claim not (fits(low, result.width - 1, low < 0) and fits(high, result.width - 1, low < 0))
+  claim is_width_of(result.width, low, high)
+
+  Field { name, low, high, width: width_of(low, high) }
+}
+
+pub fn width_of(low: i128, high: i128) -> Width {
+  require low <= high
+
+  claim is_width_of(result, low, high)
 
   // A signed field has a sign bit, and -n needs as many more bits as n - 1 does.
-  width = if low < 0 { 1 + bit_count(max(-(low + 1), high)) } else { max(bit_count(high), 1) }
-  Field { name, low, high, width }
+  if low < 0 { 1 + bit_count(max(-(low + 1), high)) } else { max(bit_count(high), 1) }
+}
+
+// A range never takes more bits than one that contains it.
+pub proof fn width_grows(inner: (i128, i128), outer: (i128, i128)) {
+  require outer.0 <= inner.0 <= inner.1 <= outer.1
+
+  claim width_of(inner.0, inner.1) <= width_of(outer.0, outer.1)
 }
 
 // The number of binary digits, without leading zeros.

@@ -1,5 +1,3 @@
-fn width_of(low: i128, high: i128) -> Int { Field.new("gain", low, high).width }
-
 test width_of {
   0, 1   => 1
   0, 7   => 3

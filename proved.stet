@@ -1,7 +1,7 @@
 // Laws about several calls. This file is only here for its proofs, and users can't import it.
 
 import type_parts { Rule }
-import ./field { Field }
+import ./field { Field, width_grows, width_of }
 import ./framing
 import ./packing { bit_at, number_at }
 import ./record { fields_of }
@@ -39,7 +39,18 @@ pub fn add_rules(limits: Limits, rules: [Rule], name: Str) -> (Field, Field) fai
   claim if succeeds and limits.states_both_ends() { result.0.width == result.1.width }
 
   before = limits.range()
-  after = limits.with_rules(rules, name).range()
+  narrowed = limits.with_rules(rules, name)
+  after = narrowed.range()
+
+  // The range before lies between the range after and its loosest limits, which have one width.
+  prove if limits.states_both_ends() {
+    width_of(before.0, before.1) == width_of(after.0, after.1)
+  } by {
+    width_grows(after, before)
+    width_grows(before, (narrowed.lowest else 0, narrowed.highest else 0))
+  }
+
+  prove if limits.states_both_ends() { before.0 <= after.0 and after.1 <= before.1 }
   (Field.new(name, before.0, before.1), Field.new(name, after.0, after.1))
 }
 

@@ -128,5 +128,10 @@ fn explain(record: Str, field: Str, is_tuple: Bool, reason: NoWidth) -> Text {
       "{record}.{field} has no bit width, since `{rule}` isn't a plain range. {advice}"
     :beyond_type => "{record}.{field} has no bit width, since its range has values that its type can't hold. Give it a type that holds them all, such as `Int`."
     :empty => "{record}.{field} has no bit width, since no value is in its range."
+    :two_widths(low, high, width, looser_width) => {
+      subject = if is_tuple { "it" } else { field }
+      pattern: Text = if low == high { "{low}" } else { "{low}..={high}" }
+      "{record}.{field} has no bit width, since its ranges give both {width} and {looser_width} bits. Keep the range that has the chip's width. To allow fewer values in the same bits, use a pattern in place of a tighter range, as in `{subject} is {pattern}`."
+    }
   }
 }

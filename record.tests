@@ -18,14 +18,14 @@ data RulesOnRecord { trim: Int, rate: u16 } where -8 <= trim < 8, rate > 0, rate
 expect summary<RulesOnRecord>() == "trim -8..=7 in 4, rate 1..=1000 in 10"
 
 // Where several ranges apply, the field's range is what they all allow.
-type SlowMode = Mode where it < 4
+type SlowMode = Mode where it < 5
 type Channel = distinct Mode
 type Count = Size where it <= 15
 
 data Narrowed { slow: SlowMode, channel: Channel, gain: Gain, count: Count } where gain >= 2
 
 expect summary<Narrowed>()
-  == "slow 0..=3 in 2, channel 0..=7 in 3, gain 2..=31 in 5, count 0..=15 in 4"
+  == "slow 0..=4 in 3, channel 0..=7 in 3, gain 2..=31 in 5, count 0..=15 in 4"
 
 data Sized { a: u8, b: u16, c: u32, d: u64, e: i8, f: i16, g: i32 }
 expect fields_of<Sized>.map(field => field.width) == [8, 16, 32, 64, 8, 16, 32]
@@ -87,13 +87,13 @@ Labeled is Record { skip label }
 expect refusal<Labeled>() == "Labeled.label can't be skipped, since a frame has every field."
 
 // Whichever comes first, the tighter limit wins.
-data TightFirst { trim: Int } where -4 <= trim <= 3, -8 <= trim <= 7
-data TightLast { trim: Int } where -8 <= trim <= 7, -4 <= trim <= 3
-data TightType { mode: Mode } where -8 <= mode <= 31
+data TightFirst { trim: Int } where -5 <= trim <= 3, -8 <= trim <= 7
+data TightLast { trim: Int } where -8 <= trim <= 7, -5 <= trim <= 3
+data TighterType { slow: SlowMode } where 0 <= slow <= 6
 
-expect summary<TightFirst>() == "trim -4..=3 in 3"
-expect summary<TightLast>() == "trim -4..=3 in 3"
-expect summary<TightType>() == "mode 0..=7 in 3"
+expect summary<TightFirst>() == "trim -5..=3 in 4"
+expect summary<TightLast>() == "trim -5..=3 in 4"
+expect summary<TighterType>() == "slow 0..=4 in 3"
 
 data Quiet { reserved: Int = 0, cutoff: Int }
   where 0 <= reserved <= 7, 0 <= cutoff <= 31, reserved == 0
@@ -105,6 +105,7 @@ type Octet = Int where 0 <= it <= 255
 data Capped { mode: Mode, gain: Gain, enable: Bool } where gain <= 10
 data CappedByType { mode: Mode, gain: LowGain, enable: Bool }
 data Positive { bias: Bias, enable: Bool } where bias >= 0
+data TightType { mode: Mode } where -8 <= mode <= 31
 data Octets { a: Octet, b: Octet } where a <= 7, b <= 31
 
 // The first sentence of a type's error.
@@ -121,6 +122,23 @@ test "a field whose ranges give two widths is refused" {
   expect reason<TightType>()
     == "TightType.mode has no bit width, since its ranges give both 3 and 6 bits"
   expect reason<Octets>() == "Octets.a has no bit width, since its ranges give both 3 and 8 bits"
+}
+
+test "the error for two widths gives the pattern that allows the same values" {
+  expect refusal<Quiet>().ends_with(
+    "bits. Keep the range that has the chip's width. To allow fewer values in the same bits, use a pattern in place of a tighter range, as in `reserved is 0`."
+  )
+  expect refusal<Capped>().ends_with("as in `gain is 0..=10`.")
+  expect refusal<(Bool, LowGain)>().ends_with("as in `it is 0..=10`.")
+}
+
+// Each of these has two widths too.
+data TwoHidden { trim: i8 } where trim >= -8, trim >= 0, trim != 3
+data TwoBeyond { level: u8 } where level <= 1023, level <= 4095
+
+test "any other reason to refuse a field comes before its two widths" {
+  expect reason<TwoHidden>().ends_with("since `trim != 3` isn't a plain range")
+  expect reason<TwoBeyond>().ends_with("since its range has values that its type can't hold")
 }
 
 data Reading { level: i16, is_ready: Bool } where 0 <= level <= 65535

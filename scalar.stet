@@ -1,6 +1,7 @@
 // The types that a register's field can have, and what their rules say about their ranges.
 
 import type_parts { End, Rule }
+import ./field { Width, is_width_of, width_of }
 
 pub trait Scalar: Owned reads, builds {
   else "A register's field has to be a Bool, or an integer with a range, as in `Int where 0 <= it <= 7`."
@@ -12,9 +13,13 @@ pub trait Scalar: Owned reads, builds {
 
 // What's known of a field's range.
 pub type Limits {
-  // These are the limits that its rules state.
+  // These are the tightest limits that its rules state.
   low: i128? = none,
   high: i128? = none,
+
+  // These are the loosest.
+  pub readonly lowest: i128? = none,
+  pub readonly highest: i128? = none,
 
   // This is the range of a type such as u8, whose name gives a width.
   sized: (i128, i128)? = none,
@@ -25,6 +30,10 @@ pub type Limits {
   // This is the source of a rule that isn't a plain range.
   other_rule: Text? = none,
 }
+  where (low is none) == (lowest is none),
+    (high is none) == (highest is none),
+    (lowest else 0) <= (low else 0),
+    (high else 0) <= (highest else 0)
 
 pub spec fn Limits.states_both_ends(self) -> Bool { @low is not none and @high is not none }
 
@@ -43,6 +52,10 @@ spec fn is_possible(limits: Limits, number: Int) -> Bool {
   is_within(limits, number) and is_held(limits, number)
 }
 
+spec fn is_range_of(limits: Limits, low: Int, high: Int) -> Bool {
+  low <= high and every number: i128 { (low <= number <= high) == is_possible(limits, number) }
+}
+
 // The low or the high end of a rule, if it's a range for this field and has that end.
 spec fn low_end(rule: Rule, field: Str) -> End? {
   if rule.range is some(range) and range.part == field { range.low } else { none }
@@ -56,18 +69,19 @@ spec fn value_of(end: End) -> Int {
   end.whole else (i128.parse(end.words) catch _ { 0 })
 }
 
+// Whether a number is past a range's low end, or its high end.
+spec fn is_below(number: Int, end: End) -> Bool {
+  number < value_of(end) or end.is_open and number == value_of(end)
+}
+
+spec fn is_above(number: Int, end: End) -> Bool {
+  number > value_of(end) or end.is_open and number == value_of(end)
+}
+
 // Whether a rule lets the field have this number, as far as its range says.
 spec fn permits(rule: Rule, field: Str, number: Int) -> Bool {
-  if low_end(rule, field) is some(end)
-      and (number < value_of(end) or end.is_open and number == value_of(end)) {
-    return false
-  }
-
-  if high_end(rule, field) is some(end)
-      and (number > value_of(end) or end.is_open and number == value_of(end)) {
-    return false
-  }
-
+  if low_end(rule, field) is some(end) and is_below(number, end) { return false }
+  if high_end(rule, field) is some(end) and is_above(number, end) { return false }
   true
 }
 
@@ -77,6 +91,21 @@ pub fn Limits.with_rules(take self, rules: [Rule], field: Str) -> Limits {
   claim every number: i128 {
     is_within(result, number)
       == (is_within(old self, number) and every rule in rules { permits(rule, field, number) })
+  }
+
+  // The loosest limits are passed by just the numbers that pass every rule's end on that side.
+  claim every number: i128 {
+    (number < (result.lowest else number + 1))
+      == (number < (old @lowest else number + 1) and every rule in rules {
+        if low_end(rule, field) is some(end) { is_below(number, end) }
+      })
+  }
+
+  claim every number: i128 {
+    (number > (result.highest else number - 1))
+      == (number > (old @highest else number - 1) and every rule in rules {
+        if high_end(rule, field) is some(end) { is_above(number, end) }
+      })
   }
 
   // No limit is made up, and no rule that can't be read is overlooked.
@@ -98,12 +127,14 @@ pub fn Limits.with_rules(take self, rules: [Rule], field: Str) -> Limits {
     if range.part != field { continue }
     if range.low is some(end) {
       low = last_inside(end, 1)
-      limits.low = max(limits.low else low, low)
+      lowest = min(limits.lowest else low, low)
+      limits = Limits { ..limits, low: max(limits.low else low, low), lowest }
     }
 
     if range.high is some(end) {
       high = last_inside(end, -1)
-      limits.high = min(limits.high else high, high)
+      highest = max(limits.highest else high, high)
+      limits = Limits { ..limits, high: min(limits.high else high, high), highest }
     }
   }
 
@@ -123,7 +154,13 @@ fn last_inside(end: End, inward: i128) -> i128 {
 }
 
 // Why a field has no width.
-pub type NoWidth = unbounded | hidden_by(Text) | beyond_type | empty
+pub type NoWidth =
+  | unbounded
+  | hidden_by(Text)
+  | beyond_type
+  | empty
+  // What its rules all allow takes fewer bits than the loosest limits that they state.
+  | two_widths(low: i128, high: i128, width: Width, looser_width: Width)
 
 // Returns the lowest and the highest value.
 pub fn Limits.range(self) -> (i128, i128) fails NoWidth {
@@ -141,10 +178,20 @@ pub fn Limits.range(self) -> (i128, i128) fails NoWidth {
     every number: i128 { not is_possible(self, number) }
   }
 
+  claim if succeeds { is_range_of(self, result.0, result.1) }
+
+  // A field is refused for two widths just if it's otherwise fine, and its loosest limits take more
+  // bits than its range does.
   claim if succeeds {
-    result.0 <= result.1 and every number: i128 {
-      (result.0 <= number <= result.1) == is_possible(self, number)
-    }
+    is_width_of(width_of(result.0, result.1), @lowest else result.0, @highest else result.1)
+  }
+
+  claim if fails :two_widths(low, high, width, looser_width) {
+    is_range_of(self, low, high)
+      and (low, high) == (@low else low, @high else high)
+      and is_width_of(width, low, high)
+      and is_width_of(looser_width, @lowest else low, @highest else high)
+      and width < looser_width
   }
 
   // The chip gets the bits that the rules declare, whatever type holds the value.
@@ -163,6 +210,11 @@ pub fn Limits.range(self) -> (i128, i128) fails NoWidth {
 
   // To cut the range down to its type would change the width, and so move every later field.
   if low < least or high > most { fail :beyond_type }
+
+  // So would a second range that's tighter, and nothing says which of the two is the chip's.
+  width = width_of(low, high)
+  looser_width = width_of(@lowest else low, @highest else high)
+  if looser_width > width { fail :two_widths(low, high, width, looser_width) }
   (low, high)
 }
 
@@ -171,7 +223,7 @@ fn unsigned(most: i128) -> Limits { Limits { sized: (0, most), is_unsigned: true
 fn signed(most: i32) -> Limits { Limits { sized: (-i128(most) - 1, i128(most)) } }
 
 Bool is Scalar {
-  fn limits() -> Limits { Limits { low: 0, high: 1 } }
+  fn limits() -> Limits { Limits { low: 0, high: 1, lowest: 0, highest: 1 } }
 
   fn to_number(self) -> i128 {
     if self { 1 } else { 0 }

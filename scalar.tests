@@ -86,7 +86,6 @@ fn compare_ranges<T: Scalar>(least: Int?, most: Int?) {
       stated.append(drawn)
     }
 
-    found: (i128, i128)? = limits.range() catch _ { none }
     (lows, highs) = (stated.filter_map(ends => ends.low), stated.filter_map(ends => ends.high))
     (some(low), some(high)) = (lows.max() else least, highs.min() else most) else {
       expect limits.range() fails :unbounded
@@ -99,10 +98,11 @@ fn compare_ranges<T: Scalar>(least: Int?, most: Int?) {
     } else if T.from_number(low) is none or T.from_number(high) is none {
       expect limits.range() fails :beyond_type
     } else if plain_width(lowest, highest) != plain_width(low, high) {
-      expect found is none
+      expect limits.range() fails :two_widths(_, _, width, looser_width)
+        and (width, looser_width) == (plain_width(low, high), plain_width(lowest, highest))
       refused_count += 1
     } else {
-      expect found == (i128(low), i128(high))
+      expect limits.range() == (i128(low), i128(high))
       if (lowest, highest) != (low, high) { narrowed_count += 1 }
     }
   }

@@ -66,6 +66,15 @@ expect_advice_works 'type Mode = u8 where it is 0..=7
 type Control = (Gain, Mode)' tuple.1 \
   'type Mode = u8 where it is 0..=7, %s\ntype Control = (Gain, Mode)'
 
+# For two widths, the pattern that it advises keeps all nine bits of a Gain.
+expect_advice_works 'data Control { gain: Gain } where gain <= 10' Control.gain \
+  'data Control { gain: Gain } where %s'
+expect_advice_works 'data Control { gain: Gain } where gain == 0' Control.gain \
+  'data Control { gain: Gain } where %s'
+expect_advice_works 'type Low = Gain where it <= 10
+type Control = (Bool, Low)' tuple.1 \
+  'type Low = Gain where %s\ntype Control = (Bool, Low)'
+
 # The error for private fields gives the line to write, and that line works.
 private='type Control { enable: Bool, gain: Gain }'
 lending='Control is register_frames.Record { may read, build }'

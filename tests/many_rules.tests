@@ -68,7 +68,7 @@ test "each of a record's 24 range rules counts toward a width" {
   expect switches.frame(write, Switches {}) == [write, 0xff, 0xff, 0xff]
 }
 
-type Mode = Int where it >= 0, it <= 255, it <= 7
+type Mode = u8 where it >= 0, it >= 1, it <= 7
 
 data Control { mode: Mode, enable: Bool }
 
@@ -77,36 +77,38 @@ test "a type's later range rules count toward its width" {
   expect control.frame(write, Control { mode: 5, enable: true }) == [0x02, 0x20, 0xb0]
 }
 
-// Each of these high limits takes a bit off the width, and only the first rule has a low limit.
+// Each of these high limits takes a value off the range, and only the first rule has a low limit.
 type Narrowed = Int
   where it >= 0,
-    it < 1 << 25,
-    it < 1 << 24,
-    it < 1 << 23,
-    it < 1 << 22,
-    it < 1 << 21,
-    it < 1 << 20,
-    it < 1 << 19,
-    it < 1 << 18,
-    it < 1 << 17,
-    it < 1 << 16,
-    it < 1 << 15,
-    it < 1 << 14,
-    it < 1 << 13,
-    it < 1 << 12,
-    it < 1 << 11,
-    it < 1 << 10,
-    it < 1 << 9,
-    it < 1 << 8,
-    it < 1 << 7,
-    it < 1 << 6,
-    it < 1 << 5,
-    it < 1 << 4,
-    it < 1 << 3
+    it <= 63,
+    it <= 62,
+    it <= 61,
+    it <= 60,
+    it <= 59,
+    it <= 58,
+    it <= 57,
+    it <= 56,
+    it <= 55,
+    it <= 54,
+    it <= 53,
+    it <= 52,
+    it <= 51,
+    it <= 50,
+    it <= 49,
+    it <= 48,
+    it <= 47,
+    it <= 46,
+    it <= 45,
+    it <= 44,
+    it <= 43,
+    it <= 42,
+    it <= 41
 
-test "a type's width comes from all of its 24 range rules" {
+test "a type's range comes from all of its 24 range rules" {
   narrowed = Register<(Narrowed, Bool)> { address: [] }
-  expect narrowed.frame(write, (5, true)) == [write, 0b101_1_0000]
+  expect narrowed.frame(write, (5, true)) == [write, 0b000101_1_0]
+  expect narrowed.unpack([0, 0b101010_0_0]) fails :bad_values(found)
+    and found == [:out_of_range("0", 42, 0, 41)]
 }
 
 data Ramp { a: u8, b: u8, c: u8, d: u8, e: u8 } where a <= 7, b <= 7, c <= 7, d <= 7, e <= 7, a <= e
