@@ -1,0 +1,62 @@
+// Batches in which writes to one address have several record types or commands.
+
+import register_frames { Register, Write, build }
+import ./board { write }
+
+// These are two views of one register.
+data Pair { a: u8, b: u8 }
+data Word { number: u16 }
+
+const pair = Register<Pair> { address: [0x20] }
+const word = Register<Word> { address: [0x20] }
+
+fn complaint(writes: [Write]) -> Text {
+  _ = build(writes) catch bad { return "{bad}" }
+  "accepted"
+}
+
+test "a change doesn't undo a write of another record type" {
+  expect complaint([
+    pair.write(write, Pair { a: 1, b: 2 }),
+    word.write(write, Word { number: 0x0304 }),
+    pair.change(write, [("b", 9)]),
+  ]) == "write 2 (Pair): write 1 may be to the same register, but has another record type"
+}
+
+test "nor does it trust a reply from before that write" {
+  expect complaint([
+    word.write(write, Word { number: 0x0304 }),
+    pair.change(write, [("b", 9)], [0xff, 0xff, 1, 2]),
+  ]) == "write 1 (Pair): write 0 may be to the same register, but has another record type"
+}
+
+test "a change of every field can follow another record type, and makes its register known" {
+  frames = build([
+    pair.write(write, Pair { a: 1, b: 2 }),
+    word.write(write, Word { number: 0x0304 }),
+    pair.change(write, [("a", 5), ("b", 9)]),
+    pair.change(write, [("a", 6)]),
+  ])
+
+  expect frames == [[0x02, 0x20, 1, 2], [0x02, 0x20, 3, 4], [0x02, 0x20, 5, 9], [0x02, 0x20, 6, 9]]
+}
+
+test "another record type is named after a change's other problems, and only once" {
+  expect complaint([
+    word.write(write, Word { number: 0x0304 }),
+    pair.change(write, [("b", 300)], [0xff, 0xff, 0x01]),
+    pair.change(write, [("b", 1)]),
+    pair.change(write, [("a", 256)]),
+  ])
+    == [
+      "write 1 (Pair): b = 300 is outside 0..=255",
+      "write 1 (Pair): the reply has 3 bytes, not 4",
+      "write 1 (Pair): write 0 may be to the same register, but has another record type",
+      "write 3 (Pair): a = 256 is outside 0..=255",
+    ].join("; ")
+}
+
+test "another record type is named even if that write has a problem" {
+  expect complaint([word.write_values(write, []), pair.change(write, [("b", 9)])])
+    == "write 0 (Word): number has no value; write 1 (Pair): write 0 may be to the same register, but has another record type"
+}
