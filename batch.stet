@@ -87,25 +87,26 @@ pub spec fn is_real(named: WriteProblem, writes: [Write]) -> Bool {
     }
 }
 
-spec fn is_same_register(a: Write, b: Write) -> Bool {
-  a.record_type == b.record_type and a.address == b.address
+spec fn may_share_register(a: Write, b: Write) -> Bool {
+  a.address == b.address and (a.record_type == b.record_type or a.command == b.command)
 }
 
-// Whether this is the latest earlier write to the register of the one at `index`, or if it's none,
-// whether there's no such write.
+// Whether this is the latest earlier write that may be to the register of the one at `index`, or if
+// it's none, whether there's no such write.
 spec fn is_previous(previous: Int?, writes: [Write], index: Int) -> Bool {
   require 0 <= index < writes.size
 
   if previous is some(at)
-      and not (0 <= at < index and is_same_register(writes[at], writes[index])) {
+      and not (0 <= at < index and may_share_register(writes[at], writes[index])) {
     return false
   }
 
-  every i in (previous else -1) + 1..index { not is_same_register(writes[i], writes[index]) }
+  every i in (previous else -1) + 1..index { not may_share_register(writes[i], writes[index]) }
 }
 
-// Whether the field at position i of a change's frame has the number that the batch last sent to
-// its register, or if it sent none, the number in the reply. With both, it has to have both.
+// Whether the field at position i of a change's frame has the number from the last write that may
+// be to its register, or if there's none, the number in the reply. With both, it has to have both.
+// That write has to have the change's record type.
 spec fn is_kept(frames: [List<u8>], writes: [Write], index: Int, change: Change, i: Int) -> Bool {
   require 0 <= index < writes.size, frames.size == writes.size
 
@@ -113,7 +114,8 @@ spec fn is_kept(frames: [List<u8>], writes: [Write], index: Int, change: Change,
   number = number_in(frames[index], address, change.fields, i)
   every at in 0..index {
     if is_previous(at, writes, index) {
-      i < writes[at].fields().size
+      writes[at].record_type == writes[index].record_type
+        and i < writes[at].fields().size
         and number == number_in(frames[at], address, writes[at].fields(), i)
     }
   }

@@ -1,5 +1,6 @@
 // Batches in which writes to one address have several record types or commands.
 
+import random
 import register_frames { Register, Write, build }
 import ./board { write }
 
@@ -59,4 +60,48 @@ test "another record type is named after a change's other problems, and only onc
 test "another record type is named even if that write has a problem" {
   expect complaint([word.write_values(write, []), pair.change(write, [("b", 9)])])
     == "write 0 (Word): number has no value; write 1 (Pair): write 0 may be to the same register, but has another record type"
+}
+
+// Sends random batches to a chip with two registers. `pick` is how the chip chooses one, from a
+// write's command and whether it's a Word. A change that's built must leave its other byte alone.
+fn try_on_chip(commands: [u8], pick: fn(u8, Bool) -> Int) {
+  var rng = random.new(26), change_count = 0
+  for _ in 0..5_000 {
+    var chip = List.filled_by(2, _ => [u8(rng.below(4)), u8(rng.below(4))])
+
+    // For each write, these have its register, and the byte that it keeps if it's a change.
+    var writes = List<Write>(), targets = List<Int>(), kept = List<Int?>()
+    for _step in 0..1 + rng.below(6) {
+      (command, kind) = (commands[rng.below(commands.size)], rng.below(4))
+      (a, b) = (u8(rng.below(4)), u8(rng.below(4)))
+      target = pick(command, kind == 0)
+      reply: List<u8>? = if rng.below(2) == 0 { concat([[0xff, 0xff], chip[target]]) } else { none }
+      writes.push(match kind {
+        0 => word.write(command, Word { number: u16(a) * 256 + b })
+        1 => pair.write(command, Pair { a, b })
+        2 => pair.change(command, [("b", b)], reply)
+        else => pair.change(command, [("a", a)], reply)
+      })
+
+      targets.push(target)
+      kept.push(if kind >= 2 { kind - 2 } else { none })
+    }
+
+    frames = build(writes) catch _ { continue }
+    for i, frame in frames {
+      if kept[i] is some(at) {
+        expect frame[2 + at] == chip[targets[i]][at]
+        change_count += 1
+      }
+
+      chip[targets[i]] = [frame[2], frame[3]]
+    }
+  }
+
+  // The draws would say little if nearly every change were refused.
+  expect change_count > 500
+}
+
+test "no change alters a byte that it doesn't name, on a register that has two record types" {
+  try_on_chip([write], (_, _) => 0)
 }
