@@ -73,11 +73,11 @@ for gain in 0..=31 { writes.push(control.change(write, [("gain", gain)])) }
 sweep = build(writes)  // 02 20 b1 80, 02 20 a0 80, 02 20 a1 80, ..., 02 20 bf 80
 ```
 
-Kept numbers come from the batch's latest earlier write of any kind to the same register, which means the same record type and address, whatever the command. If there's none, they come from the reply, and with neither, each has no value. A change never uses a default, since that could alter a field that you didn't name. If there are both, they have to agree on every kept field. A reply's command, address and padding are ignored, and so is its number for a field that you name.
+Kept numbers come from the batch's latest earlier write of any kind that may be to the same register, which means one to the same address with the same record type, command or both. If that write has another record type, a change that keeps any field is refused, even with a reply. If there's no such write, they come from the reply, and with neither, each has no value. A change never uses a default, since that could alter a field that you didn't name. If there are both, they have to agree on every kept field. A reply's command, address and padding are ignored, and so is its number for a field that you name.
 
 - **Nothing is remembered between batches.** Once you've sent a batch, an older reply is out of date, so read the register again.
 - **A batch can't tell apart twin chips,** since their registers have the same types and addresses. Give each chip its own batch.
-- **A batch can't know that two record types share one register.** A change of one type doesn't see a write of the other, and may undo it.
+- **A write with another record type and another command counts as being to another register.** If it's really to the same one, a change doesn't see it, and may undo it.
 
 A change is checked as if you had given its kept numbers by name too, so the record's rules are tried on every frame. It can also have these problems:
 
@@ -87,8 +87,9 @@ A change is checked as if you had given its kept numbers by name too, so the rec
 | `:reply_forbidden(field, value)` | `in the reply, tap = 3 is forbidden by its type` |
 | `:wrong_reply_size(expected, actual)` | `the reply has 3 bytes, not 4` |
 | `:reply_disagrees(field, in_reply, write, left)` | `gain = 17 in the reply, but write 0 leaves 9` |
+| `:other_record_type(write)` | `write 1 may be to the same register, but has another record type` |
 
-With either of the last two, the change is otherwise checked only for its own names and numbers, and those problems come first. After a write with any problem, its register's contents are unknown until a write that gives every field has none. Meanwhile a change that keeps a field is checked only for its own names and numbers and its reply's length, so a sweep doesn't repeat one mistake.
+With any of the last three, the change is otherwise checked only for its own names and numbers and its reply's length, and those problems come first. After a write with any problem, its register's contents are unknown until a write that gives every field has none. Meanwhile a change that keeps a field is checked only for its own names and numbers and its reply's length, so a sweep doesn't repeat one mistake.
 
 ## Frames and widths
 A frame is the command byte, the address, and then the fields in declared order, most significant bit first. Zeros fill the last byte.
@@ -130,7 +131,7 @@ The package reads your record type into a list of fields, each with a range, and
 - Changes in a batch don't affect the other writes' frames or problems, and any of those problems still stops the batch.
 - A refusal always has a problem, and names each number that you gave a change that's out of range.
 - A change's frame has the numbers that you gave it, and every field is in range.
-- A field that a change keeps has its number from the batch's latest earlier frame to that register, or else from the reply. If there are both, they agree, and if there's neither, the batch isn't built.
+- A field that a change keeps has its number from the batch's latest earlier frame to its address with its record type or its command, or else from the reply. That frame has its record type. If there are both, they agree, and if there's neither, the batch isn't built.
 
 **Ranges,** for any rules:
 - A field's range is just what its range rules all allow, in whatever order they come. Its type supplies a limit that they don't state, and never changes one that they do.
@@ -155,7 +156,7 @@ The package reads your record type into a list of fields, each with a range, and
 - That a write by name is refused if it leaves out a field that has no default, other than Filter's cutoff, or if it repeats a name with the same number.
 - The problems that a default can have, and that good numbers are accepted whichever defaults they leave out.
 - That `build` doesn't panic on a change, or on a batch of several writes. A script builds a million changes over 50,000 addresses.
-- That two writes count as being to the same register just when they have the same record type and address. The proofs compare a name that each write carries for its type, and don't check that name.
+- That two writes count as having the same record type just when they do. The proofs compare a name that each write carries for its type, and don't check that name.
 - That a good change is accepted, that its frame has the command and address that you gave, and that it keeps the rules that aren't ranges. A change's other problems are only tested too, as is when a register's contents are unknown. Random batches are compared with a plain version.
 - Which problem is named for a bad name, a value that its type forbids or a reply's value that's out of range, the order of problems, and the wording of errors.
 

@@ -21,8 +21,9 @@ pub type Write {
 // A change is boxed so that it doesn't make the other writes larger.
 pub type Contents = whole(Numbers) | change(Box<Change>)
 
-// Two writes are to the same register if these are equal.
-fn Write.target(self) -> (Str, [u8]) { (@record_type, @address) }
+// Two writes may be to the same register if either of these is equal.
+fn Write.type_key(self) -> (Str, [u8]) { (@record_type, @address) }
+fn Write.command_key(self) -> (u8, [u8]) { (@command, @address) }
 
 fn Write.fields(self) -> [Field] {
   match @contents {
@@ -219,7 +220,9 @@ spec fn is_settled(outcomes: [Outcome], writes: [Write], index: Int) -> Bool {
         and change.agrees_with_reply(writes[index].address, values)
         and every at in 0..index {
           if is_previous(at, writes, index) {
-            outcomes[at] is :sends(left) and change.is_kept_from(left, values)
+            writes[at].record_type == writes[index].record_type
+                and outcomes[at] is :sends(left)
+                and change.is_kept_from(left, values)
               or change.is_kept_from([], values)
           }
         }
@@ -254,7 +257,8 @@ fn outcomes_of(writes: [Write]) -> List<Outcome> {
 
     outcome = match write.contents {
       :whole(numbers) => numbers.outcome()
-      :change(change) => change.outcome(write.address, left_by(previous[index], outcomes))
+      :change(change) =>
+        change.outcome(write.address, left_for(write, previous[index], writes, outcomes))
     }
 
     outcomes.push(outcome)
@@ -263,30 +267,41 @@ fn outcomes_of(writes: [Write]) -> List<Outcome> {
   outcomes
 }
 
-// For each write, finds the index of the latest earlier one to the same register.
+// For each write, finds the index of the latest earlier one that may be to the same register.
 fn previous_writes(writes: [Write]) -> List<Int?> {
   claim result.size == writes.size
   claim every index, at in result { is_previous(at, writes, index) }
 
-  var latest = Map<(Str, [u8]), Int>(), previous = List<Int?>()
+  var by_type = Map<(Str, [u8]), Int>(), by_command = Map<(u8, [u8]), Int>()
+  var previous = List<Int?>()
   for index, write in writes {
     invariant previous.size == index and every i, at in previous { is_previous(at, writes, i) }
-    invariant every key, at in latest { 0 <= at < index and key == writes[at].target() }
-    invariant every i in 0..index { latest.get(writes[i].target()) is some(at) and at >= i }
+    invariant every key, at in by_type { 0 <= at < index and key == writes[at].type_key() }
+    invariant every key, at in by_command { 0 <= at < index and key == writes[at].command_key() }
+    invariant every i in 0..index { by_type.get(writes[i].type_key()) is some(at) and at >= i }
+    invariant every i in 0..index {
+      by_command.get(writes[i].command_key()) is some(at) and at >= i
+    }
 
-    previous.push(latest.put(write.target(), index))
+    same_type = by_type.put(write.type_key(), index)
+    same_command = by_command.put(write.command_key(), index)
+    previous.push(
+      if (same_type else -1) > (same_command else -1) { same_type } else { same_command }
+    )
   }
 
   previous
 }
 
-fn left_by(previous: Int?, outcomes: [Outcome]) -> Earlier {
-  proved require if previous is some(at) { 0 <= at < outcomes.size }
+// What the previous write leaves for this change to keep.
+fn left_for(change: Write, previous: Int?, writes: [Write], outcomes: [Outcome]) -> Earlier {
+  proved require if previous is some(at) { 0 <= at < outcomes.size <= writes.size }
 
   index = previous else return :unwritten
+  if writes[index].record_type != change.record_type { return :unknown(:other_record_type(index)) }
   match outcomes[index] {
     :sends(values) => :left(index, values)
-    :refused(_) => :unknown
+    :refused(_) => :unknown(none)
   }
 }
 

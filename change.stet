@@ -17,14 +17,17 @@ pub data Change {
   broken_rule: fn([i128]) -> Problem?,
 }
 
-// What a batch has put in a register, before a change to it.
-pub type Earlier = unwritten | left(write: Int, values: [i128]) | unknown
+// What a batch has put in a register, before a change to it. If that's unknown, it comes with the
+// reason, unless an earlier write has already been refused for it.
+pub type Earlier = unwritten | left(write: Int, values: [i128]) | unknown(reason: Problem?)
 
 pub fn Change.keeps(self, field: Str) -> Bool {
   claim result == every (name, _) in @named { name != field }
 
   not @named.any(((name, _)) => name == field)
 }
+
+fn Change.keeps_any(self) -> Bool { @fields.any(field => @keeps(field.name)) }
 
 // Whether these values have each of the change's numbers, and pass every test of the record's type.
 pub spec fn Change.is_met_by(self, values: [i128]) -> Bool {
@@ -73,18 +76,23 @@ pub fn Change.outcome(self, address: [u8], earlier: Earlier) -> Outcome {
     match earlier {
       :unwritten => @reply is not none or @is_kept_from([], values)
       :left(_, left) => @is_kept_from(left, values)
-      :unknown => @is_kept_from([], values)
+      :unknown(_) => @is_kept_from([], values)
     }
   }
 
   claim if result is :refused(problems) {
-    @has_offenders_in(problems) and (earlier is :unknown or not problems.is_empty())
+    @has_offenders_in(problems) and (earlier is :unknown(none) or not problems.is_empty())
   }
+
+  var doubts = List<Problem>()
+  if earlier is :unknown(some(reason)) and @keeps_any() { doubts.push(reason) }
 
   var replied = List<i128>()
   if @reply is some(reply) {
-    replied = framing.values_in(reply, address, @fields)
-      else return @refused([:wrong_reply_size(framing.frame_size(address, @fields), reply.size)])
+    replied = framing.values_in(reply, address, @fields) else {
+      wrong_size = Problem.wrong_reply_size(framing.frame_size(address, @fields), reply.size)
+      return @refused([wrong_size].list() + doubts)
+    }
   }
 
   match earlier {
@@ -97,9 +105,9 @@ pub fn Change.outcome(self, address: [u8], earlier: Earlier) -> Outcome {
       if differences.is_empty() { @completed(values) } else { @refused(differences) }
     }
     :left(_, values) => @completed(values)
-    // The mistake that made it unknown has been reported, and mustn't be again for each change.
-    :unknown if @fields.any(field => @keeps(field.name)) => @refused([])
-    :unknown => @completed([])
+    // A mistake that has been reported mustn't be again for each change, so it may have no doubts.
+    :unknown(_) if @keeps_any() => @refused(doubts)
+    :unknown(_) => @completed([])
   }
 }
 

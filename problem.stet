@@ -21,6 +21,9 @@ pub type Problem =
   // A change keeps this field, and its reply differs from what the write at this index leaves
   // there.
   | reply_disagrees(field: Text, in_reply: i128, write: Int, left: i128)
+  // A change keeps some field, and the write at this index may be to the same register, since it
+  // has the same address and command.
+  | other_record_type(write: Int)
 
 Problem is Shown {
   fn text(self) -> Text {
@@ -41,6 +44,8 @@ Problem is Shown {
         "the reply has {actual.with_noun("byte", "bytes")}, not {expected}"
       :reply_disagrees(field, in_reply, write, left) =>
         "{field} = {in_reply} in the reply, but write {write} leaves {left}"
+      :other_record_type(write) =>
+        "write {write} may be to the same register, but has another record type"
     }
   }
 }

@@ -190,20 +190,20 @@ test "a register is the same whatever the command" {
 data Pair<T> { low: T, high: T }
 
 test "nothing is kept from another record type, though it has the same name and address" {
-  missing: List<Problem> = [:missing_field("high")]
+  refusal: List<Problem> = [:other_record_type(0)]
   namesake = Register<board.Window> { address: [0x30] }
   expect problems_of([
     namesake.write(write, board.Window { divider: 0, low: 1, high: 2 }),
     window.change(write, [("low", 0)]),
-  ]) == missing
+  ]) == refusal
   expect problems_of([
     Register<Pair<u8>> { address: [] }.write(write, Pair<u8> { low: 1, high: 2 }),
     Register<Pair<i8>> { address: [] }.change(write, [("low", 0)]),
-  ]) == missing
+  ]) == refusal
   expect problems_of([
     Register<(u8, u8)> { address: [] }.write(write, (1, 2)),
     Register<(u8, i8)> { address: [] }.change(write, [("0", 0)]),
-  ]) == [:missing_field("1")]
+  ]) == refusal
 }
 
 type Settings = Window
