@@ -62,6 +62,32 @@ test "another record type is named even if that write has a problem" {
     == "write 0 (Word): number has no value; write 1 (Pair): write 0 may be to the same register, but has another record type"
 }
 
+// This chip picks its register by the command.
+const by_command = Register<Pair> { address: [] }
+
+test "a change doesn't copy the fields of a write with another command" {
+  written = [
+    by_command.write(0x10, Pair { a: 1, b: 2 }),
+    by_command.write(0x11, Pair { a: 3, b: 4 }),
+  ].list()
+
+  refusal = "write 2 (Pair): write 1 may be to the same register, but has another command"
+  expect complaint(written + [by_command.change(0x10, [("b", 9)])]) == refusal
+  expect complaint(written + [by_command.change(0x10, [("b", 9)], [0xff, 3, 4])]) == refusal
+  expect build(written + [by_command.change(0x11, [("b", 9)])])
+    == [[0x10, 1, 2], [0x11, 3, 4], [0x11, 3, 9]]
+}
+
+test "a write with another record type and another command is to another register" {
+  frames = build([
+    by_command.write(0x10, Pair { a: 1, b: 2 }),
+    Register<Word> { address: [] }.write(0x11, Word { number: 0x0304 }),
+    by_command.change(0x10, [("b", 9)]),
+  ])
+
+  expect frames == [[0x10, 1, 2], [0x11, 3, 4], [0x10, 1, 9]]
+}
+
 // Sends random batches to a chip with two registers. `pick` is how the chip chooses one, from a
 // write's command and whether it's a Word. A change that's built must leave its other byte alone.
 fn try_on_chip(commands: [u8], pick: fn(u8, Bool) -> Int) {
