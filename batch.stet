@@ -88,6 +88,10 @@ pub spec fn is_real(named: WriteProblem, writes: [Write]) -> Bool {
     }
 }
 
+spec fn is_same_register(a: Write, b: Write) -> Bool {
+  a.address == b.address and a.record_type == b.record_type and a.command == b.command
+}
+
 spec fn may_share_register(a: Write, b: Write) -> Bool {
   a.address == b.address and (a.record_type == b.record_type or a.command == b.command)
 }
@@ -107,7 +111,7 @@ spec fn is_previous(previous: Int?, writes: [Write], index: Int) -> Bool {
 
 // Whether the field at position i of a change's frame has the number from the last write that may
 // be to its register, or if there's none, the number in the reply. With both, it has to have both.
-// That write has to have the change's record type.
+// That write has to have the change's record type and its command.
 spec fn is_kept(frames: [List<u8>], writes: [Write], index: Int, change: Change, i: Int) -> Bool {
   require 0 <= index < writes.size, frames.size == writes.size
 
@@ -115,7 +119,7 @@ spec fn is_kept(frames: [List<u8>], writes: [Write], index: Int, change: Change,
   number = number_in(frames[index], address, change.fields, i)
   every at in 0..index {
     if is_previous(at, writes, index) {
-      writes[at].record_type == writes[index].record_type
+      is_same_register(writes[at], writes[index])
         and i < writes[at].fields().size
         and number == number_in(frames[at], address, writes[at].fields(), i)
     }
@@ -220,7 +224,7 @@ spec fn is_settled(outcomes: [Outcome], writes: [Write], index: Int) -> Bool {
         and change.agrees_with_reply(writes[index].address, values)
         and every at in 0..index {
           if is_previous(at, writes, index) {
-            writes[at].record_type == writes[index].record_type
+            is_same_register(writes[at], writes[index])
                 and outcomes[at] is :sends(left)
                 and change.is_kept_from(left, values)
               or change.is_kept_from([], values)

@@ -131,3 +131,11 @@ fn try_on_chip(commands: [u8], pick: fn(u8, Bool) -> Int) {
 test "no change alters a byte that it doesn't name, on a register that has two record types" {
   try_on_chip([write], (_, _) => 0)
 }
+
+test "nor on a chip that picks its register by the command" {
+  try_on_chip([0x10, 0x11], (command, _) => command - 0x10)
+}
+
+test "nor on one that has two commands for each of its registers" {
+  try_on_chip([0x02, 0x82], (_, is_word) => if is_word { 1 } else { 0 })
+}
