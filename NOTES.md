@@ -17,7 +17,7 @@ Should a change use defaults when it has neither a reply nor an earlier write? Y
 11. A number that I give is never replaced by a default, even if it's 0 or out of range.
 12. Good numbers by name that leave out some defaults give the same frame as the record that leaves out those fields.
 13. If two range rules disagree about a field's width, the type is refused. Every type that's accepted has the range that its rules all allow, and the frames that this gives.
-14. A change never keeps a number from a write with another record type, nor one that a later write to its address, with its type or its command, may have replaced.
+14. A change never keeps a number from a write with another record type or command, nor one that a later write to its address, with its type or its command, may have replaced.
 
 ## Other rules
 - The command byte and the address come on top of the fields' length.
@@ -41,7 +41,7 @@ Should a change use defaults when it has neither a reply nor an earlier write? Y
 - A type whose line for `Record` has a `skip` is refused, since that field wouldn't come back from its frame.
 - Two writes may be to the same register if they have the same address, and the same record type, command or both. A type that merely has the same name is another type.
 - A change keeps the fields that it doesn't name from the batch's latest earlier write that may be to its register, or else from its reply. With neither, each has no value, even if it has a default.
-- If that write has another record type, a change that keeps any field is refused, even with a reply, and even if that write had a problem. It's otherwise checked only for its own names and numbers and its reply's length, and those problems come first.
+- If that write has another record type or another command, a change that keeps any field is refused, even with a reply, and even if that write had a problem. It's otherwise checked only for its own names and numbers and its reply's length, and those problems come first.
 - A reply's command, address and padding are ignored, and so is its number for a field that the change names. Its other numbers only count as values of the batch, for rule 4, once they're kept.
 - If a change has both an earlier write and a reply, each kept field in which they differ is a problem, in declared order.
 - A change is checked as if its kept numbers had been given by name too. If one that's kept from a reply is out of range or forbidden, its problem begins `in the reply, `. A record's broken rule never does.

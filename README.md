@@ -73,7 +73,7 @@ for gain in 0..=31 { writes.push(control.change(write, [("gain", gain)])) }
 sweep = build(writes)  // 02 20 b1 80, 02 20 a0 80, 02 20 a1 80, ..., 02 20 bf 80
 ```
 
-Kept numbers come from the batch's latest earlier write of any kind that may be to the same register, which means one to the same address with the same record type, command or both. If that write has another record type, a change that keeps any field is refused, even with a reply. If there's no such write, they come from the reply, and with neither, each has no value. A change never uses a default, since that could alter a field that you didn't name. If there are both, they have to agree on every kept field. A reply's command, address and padding are ignored, and so is its number for a field that you name.
+Kept numbers come from the batch's latest earlier write of any kind that may be to the same register, which means one to the same address with the same record type, command or both. If that write has another record type or another command, a change that keeps any field is refused, even with a reply. If there's no such write, they come from the reply, and with neither, each has no value. A change never uses a default, since that could alter a field that you didn't name. If there are both, they have to agree on every kept field. A reply's command, address and padding are ignored, and so is its number for a field that you name.
 
 - **Nothing is remembered between batches.** Once you've sent a batch, an older reply is out of date, so read the register again.
 - **A batch can't tell apart twin chips,** since their registers have the same types and addresses. Give each chip its own batch.
@@ -88,8 +88,9 @@ A change is checked as if you had given its kept numbers by name too, so the rec
 | `:wrong_reply_size(expected, actual)` | `the reply has 3 bytes, not 4` |
 | `:reply_disagrees(field, in_reply, write, left)` | `gain = 17 in the reply, but write 0 leaves 9` |
 | `:other_record_type(write)` | `write 1 may be to the same register, but has another record type` |
+| `:other_command(write)` | `write 1 may be to the same register, but has another command` |
 
-With any of the last three, the change is otherwise checked only for its own names and numbers and its reply's length, and those problems come first. After a write with any problem, its register's contents are unknown until a write that gives every field has none. Meanwhile a change that keeps a field is checked only for its own names and numbers and its reply's length, so a sweep doesn't repeat one mistake.
+With any of the last four, the change is otherwise checked only for its own names and numbers and its reply's length, and those problems come first. After a write with any problem, its register's contents are unknown until a write that gives every field has none. Meanwhile a change that keeps a field is checked only for its own names and numbers and its reply's length, so a sweep doesn't repeat one mistake.
 
 ## Frames and widths
 A frame is the command byte, the address, and then the fields in declared order, most significant bit first. Zeros fill the last byte.
@@ -131,7 +132,7 @@ The package reads your record type into a list of fields, each with a range, and
 - Changes in a batch don't affect the other writes' frames or problems, and any of those problems still stops the batch.
 - A refusal always has a problem, and names each number that you gave a change that's out of range.
 - A change's frame has the numbers that you gave it, and every field is in range.
-- A field that a change keeps has its number from the batch's latest earlier frame to its address with its record type or its command, or else from the reply. That frame has its record type. If there are both, they agree, and if there's neither, the batch isn't built.
+- A field that a change keeps has its number from the batch's latest earlier frame to its address with its record type or its command, or else from the reply. That frame has both its record type and its command. If there are a frame and a reply, they agree, and if there's neither, the batch isn't built.
 
 **Ranges,** for any rules:
 - A field's range is just what its range rules all allow, in whatever order they come. Its type supplies a limit that they don't state, and never changes one that they do.

@@ -303,6 +303,7 @@ fn left_for(change: Write, previous: Int?, writes: [Write], outcomes: [Outcome])
 
   index = previous else return :unwritten
   if writes[index].record_type != change.record_type { return :unknown(:other_record_type(index)) }
+  if writes[index].command != change.command { return :unknown(:other_command(index)) }
   match outcomes[index] {
     :sends(values) => :left(index, values)
     :refused(_) => :unknown(none)

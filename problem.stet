@@ -21,9 +21,10 @@ pub type Problem =
   // A change keeps this field, and its reply differs from what the write at this index leaves
   // there.
   | reply_disagrees(field: Text, in_reply: i128, write: Int, left: i128)
-  // A change keeps some field, and the write at this index may be to the same register, since it
-  // has the same address and command.
+  // A change keeps some field, and the write at this index may be to the same register. It has the
+  // change's address, but only one of its record type and its command.
   | other_record_type(write: Int)
+  | other_command(write: Int)
 
 Problem is Shown {
   fn text(self) -> Text {
@@ -46,6 +47,7 @@ Problem is Shown {
         "{field} = {in_reply} in the reply, but write {write} leaves {left}"
       :other_record_type(write) =>
         "write {write} may be to the same register, but has another record type"
+      :other_command(write) => "write {write} may be to the same register, but has another command"
     }
   }
 }

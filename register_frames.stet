@@ -98,9 +98,9 @@ pub fn Register.write_values(self, command: u8, named: [(Str, i128)]) -> Write {
 
 // Describes a write that gives unchecked numbers to any of the fields, and keeps the rest as the
 // batch's latest earlier write to this address, with this record type or this command, leaves them.
-// Nothing can be kept if that write has another record type. If there's no such write, they come
-// from `reply`, which is the bytes that the chip sent. If there are both, they have to agree. It
-// never uses a default, which could alter a field that it doesn't name.
+// Nothing can be kept unless that write has both. If there's no such write, they come from `reply`,
+// which is the bytes that the chip sent. With a write and a reply, those have to agree. It never
+// uses a default, which could alter a field that it doesn't name.
 pub fn Register.change(self, command: u8, named: [(Str, i128)], reply: [u8]? = none) -> Write {
   change = Change {
     fields: fields_of<R>,

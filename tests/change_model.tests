@@ -94,14 +94,22 @@ fn result_of(step: Step, before: [Step], results: [Result], defaults: [(Text, i1
   }
 
   own = problems_with(step.named, step.named.size, false)
+  kept = [0, 1, 2].filter(i => not step.gives(names[i]))
+  earlier = before.find_last_where(each => each.address == step.address)
+
+  var reasons = List<Problem>()
   if step.reply is some(reply) and reply.size != 4 {
-    return Result { problems: own + [:wrong_reply_size(4, reply.size)] }
+    reasons.push(:wrong_reply_size(4, reply.size))
   }
 
-  kept = [0, 1, 2].filter(i => not step.gives(names[i]))
+  if earlier is some(at) and not kept.is_empty() {
+    if before[at].command != step.command { reasons.push(:other_command(at)) }
+  }
+
+  if not reasons.is_empty() { return Result { problems: own + reasons } }
   if kept.is_empty() { return whole_result(step.named, step.named.size) }
 
-  latest = before.find_last_where(each => each.address == step.address) else {
+  latest = earlier else {
     reply = step.reply else return whole_result(step.named, step.named.size)
     return whole_result(step.named + kept.map(i => (names[i], reply.values[i])), step.named.size)
   }
@@ -123,7 +131,12 @@ fn result_of(step: Step, before: [Step], results: [Result], defaults: [(Text, i1
 // built.
 const good: List<List<i128>> = [[0, 4, 0], [1, 4, 0], [0, 5, 2], [2, 2, 5]]
 
-fn draw_step(edit rng: random.Rng, mistake_rate: Int, defaults: [(Text, i128)]) -> Step {
+fn draw_step(
+  edit rng: random.Rng,
+  command: u8,
+  mistake_rate: Int,
+  defaults: [(Text, i128)],
+) -> Step {
   kind = [Kind.record, :by_name, :change, :change, :change, :change][rng.below(6)]
   var named = List<(Text, i128)>()
   for i, value in good[rng.below(good.size)] {
@@ -148,7 +161,7 @@ fn draw_step(edit rng: random.Rng, mistake_rate: Int, defaults: [(Text, i128)]) 
   if rng.below(100) < mistake_rate { reply.size = rng.below(7) }
   Step {
     kind,
-    command: u8(rng.below(256)),
+    command,
     address: u8(rng.below(3)),
     named,
     reply: if rng.below(2) == 0 { reply } else { none },
@@ -166,8 +179,10 @@ fn compare_batches<R: Record>(register: Str, defaults: [(Text, i128)]) {
   for round in 0..10_000 {
     var steps = List<Step>(), results = List<Result>()
     var frames = List<List<u8>>(), problems = List<WriteProblem>()
+    commands = List.filled_by(1 + rng.below(3), _ => u8(rng.below(256)))
     for index in 0..1 + rng.below(10) {
-      step = draw_step(edit rng, [0, 5, 25][round % 3], defaults)
+      command = commands[rng.below(commands.size)]
+      step = draw_step(edit rng, command, [0, 5, 25][round % 3], defaults)
       result = result_of(step, steps, results, defaults)
       for problem in result.problems { problems.push(WriteProblem { index, register, problem }) }
 

@@ -182,9 +182,11 @@ test "nothing is kept from another address, or by a write by name" {
     == refusal
 }
 
-test "a register is the same whatever the command" {
-  expect build([window.write(0x82, Window { low: 1, high: 2 }), window.change(write, [("low", 0)])])
-    == [[0x82, 0x30, 1, 2], [write, 0x30, 0, 2]]
+test "nothing is kept from another command, though a change of every field can follow it" {
+  first = window.write(0x82, Window { low: 1, high: 2 })
+  expect problems_of([first, window.change(write, [("low", 0)])]) == [:other_command(0)]
+  expect build([first, window.change(write, [("low", 0), ("high", 3)])])
+    == [[0x82, 0x30, 1, 2], [write, 0x30, 0, 3]]
 }
 
 data Pair<T> { low: T, high: T }
