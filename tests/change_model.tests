@@ -9,12 +9,23 @@ const names: List<Text> = ["gain", "tap", "gain2"]
 // This is Taps with two defaults.
 data Preset { gain: Mode, tap: Divider = 4, gain2: Divider = 2 } where gain <= tap, tap != gain2
 
-const preset_defaults: List<(Text, i128)> = [("tap", 4), ("gain2", 2)]
+fn defaults_of(register: Str) -> List<(Text, i128)> {
+  if register == "Preset" { [("tap", 4), ("gain2", 2)] } else { [] }
+}
 
-// A step is a write to the register at an address. Its reply has three numbers, in this many bytes.
+// A step is a write of Taps or Preset to an address. Its reply has three numbers, in this many
+// bytes.
 type Kind = record | by_name | change
 data Reply { values: List<i128>, size: Size }
-data Step { kind: Kind, command: u8, address: u8, named: List<(Text, i128)>, reply: Reply? }
+
+data Step {
+  kind: Kind,
+  register: Text,
+  command: u8,
+  address: u8,
+  named: List<(Text, i128)>,
+  reply: Reply?,
+}
 
 fn frame_of(command: u8, address: u8, values: [i128]) -> List<u8> {
   bits = values[0] * 64 + values[1] * 8 + values[2]
@@ -23,7 +34,11 @@ fn frame_of(command: u8, address: u8, values: [i128]) -> List<u8> {
 
 fn Step.gives(self, field: Str) -> Bool { @named.any(((name, _)) => name == field) }
 
-fn Step.write<R: Record>(self) -> Write {
+fn Step.write(self) -> Write {
+  if @register == "Preset" { @write_as<Preset>() } else { @write_as<Taps>() }
+}
+
+fn Step.write_as<R: Record>(self) -> Write {
   register = Register<R> { address: [@address] }
   var named = List<(Str, i128)>()
   for (name, value) in @named { named.push((name, value)) }
@@ -87,15 +102,18 @@ fn whole_result(named: [(Text, i128)], own_count: Int) -> Result {
   Result { problems, left }
 }
 
-fn result_of(step: Step, before: [Step], results: [Result], defaults: [(Text, i128)]) -> Result {
+fn result_of(step: Step, before: [Step], results: [Result]) -> Result {
   if step.kind != :change {
-    given = step.named + defaults.filter(((field, _)) => not step.gives(field))
+    given = step.named + defaults_of(step.register).filter(((field, _)) => not step.gives(field))
     return whole_result(given, given.size)
   }
 
   own = problems_with(step.named, step.named.size, false)
   kept = [0, 1, 2].filter(i => not step.gives(names[i]))
-  earlier = before.find_last_where(each => each.address == step.address)
+  earlier = before.find_last_where(each => {
+    each.address == step.address
+      and (each.register == step.register or each.command == step.command)
+  })
 
   var reasons = List<Problem>()
   if step.reply is some(reply) and reply.size != 4 {
@@ -103,6 +121,7 @@ fn result_of(step: Step, before: [Step], results: [Result], defaults: [(Text, i1
   }
 
   if earlier is some(at) and not kept.is_empty() {
+    if before[at].register != step.register { reasons.push(:other_record_type(at)) }
     if before[at].command != step.command { reasons.push(:other_command(at)) }
   }
 
@@ -131,17 +150,12 @@ fn result_of(step: Step, before: [Step], results: [Result], defaults: [(Text, i1
 // built.
 const good: List<List<i128>> = [[0, 4, 0], [1, 4, 0], [0, 5, 2], [2, 2, 5]]
 
-fn draw_step(
-  edit rng: random.Rng,
-  command: u8,
-  mistake_rate: Int,
-  defaults: [(Text, i128)],
-) -> Step {
+fn draw_step(edit rng: random.Rng, register: Str, command: u8, mistake_rate: Int) -> Step {
   kind = [Kind.record, :by_name, :change, :change, :change, :change][rng.below(6)]
   var named = List<(Text, i128)>()
   for i, value in good[rng.below(good.size)] {
     if kind == :change and rng.below(2) == 0 { continue }
-    has_default = defaults.any(((field, _)) => field == names[i])
+    has_default = defaults_of(register).any(((field, _)) => field == names[i])
     if kind == :by_name and has_default and rng.below(2) == 0 { continue }
     is_mistaken = kind != :record and rng.below(100) < mistake_rate
     named.push((names[i], if is_mistaken { rng.below(10) - 1 } else { value }))
@@ -161,6 +175,7 @@ fn draw_step(
   if rng.below(100) < mistake_rate { reply.size = rng.below(7) }
   Step {
     kind,
+    register,
     command,
     address: u8(rng.below(3)),
     named,
@@ -168,13 +183,13 @@ fn draw_step(
   }
 }
 
-test "batches with changes match a plain version" { compare_batches<Taps>("Taps", []) }
+test "batches with changes match a plain version" { compare_batches(["Taps"]) }
 
-test "batches with defaults match a plain version" {
-  compare_batches<Preset>("Preset", preset_defaults)
-}
+test "batches with defaults match a plain version" { compare_batches(["Preset"]) }
 
-fn compare_batches<R: Record>(register: Str, defaults: [(Text, i128)]) {
+test "batches of two record types match a plain version" { compare_batches(["Taps", "Preset"]) }
+
+fn compare_batches(registers: [Str]) {
   var rng = random.new(14), built_count = 0
   for round in 0..10_000 {
     var steps = List<Step>(), results = List<Result>()
@@ -182,8 +197,9 @@ fn compare_batches<R: Record>(register: Str, defaults: [(Text, i128)]) {
     commands = List.filled_by(1 + rng.below(3), _ => u8(rng.below(256)))
     for index in 0..1 + rng.below(10) {
       command = commands[rng.below(commands.size)]
-      step = draw_step(edit rng, command, [0, 5, 25][round % 3], defaults)
-      result = result_of(step, steps, results, defaults)
+      register = registers[rng.below(registers.size)]
+      step = draw_step(edit rng, register, command, [0, 5, 25][round % 3])
+      result = result_of(step, steps, results)
       for problem in result.problems { problems.push(WriteProblem { index, register, problem }) }
 
       if result.left is some(left) { frames.push(frame_of(step.command, step.address, left)) }
@@ -191,13 +207,16 @@ fn compare_batches<R: Record>(register: Str, defaults: [(Text, i128)]) {
       results.push(result)
     }
 
-    built = build(steps.map(step => step.write<R>())) catch bad {
+    built = build(steps.map(step => step.write())) catch bad {
       expect not problems.is_empty() and bad.problems == problems
       continue
     }
 
     expect problems.is_empty() and built == frames
-    for frame in built { expect Register<R> { address: [0] }.unpack(frame) succeeds }
+    for frame in built {
+      expect Register<Taps> { address: [0] }.unpack(frame) succeeds
+      expect Register<Preset> { address: [0] }.unpack(frame) succeeds
+    }
 
     built_count += 1
   }
