@@ -147,6 +147,7 @@ The package reads your record type into a list of fields, each with a range, and
   - With all four names in one particular order, numbers that keep every rule are always accepted.
   - In such a write or in any reply, a rule between fields is only blamed when every field is fine by itself. It's then the only problem, and gives the first rule that's broken, and every field's name and number in declared order.
   - If a batch of one change with a reply is built, each field has the number that you gave it, or else the reply's.
+  - If a batch of a record and then a change of its field low is built, you gave both the same command, and the change's frame has it.
 - Filter has the ranges and defaults shown above.
   - A write by name is only built if every name is a field's and the cutoff is given. Each field then has the number that you gave it, or else its default. `write_values` never panics.
   - A good cutoff, alone or after a good bias, is always accepted, and gets the same frame as the record that gives just those.
@@ -158,7 +159,7 @@ The package reads your record type into a list of fields, each with a range, and
 - The problems that a default can have, and that good numbers are accepted whichever defaults they leave out.
 - That `build` doesn't panic on a change, or on a batch of several writes. A script builds a million changes over 50,000 addresses.
 - That two writes count as having the same record type just when they do. The proofs compare a name that each write carries for its type, and don't check that name.
-- That a good change is accepted, that its frame has the command and address that you gave, and that it keeps the rules that aren't ranges. A change's other problems are only tested too, as is when a register's contents are unknown. Random batches are compared with a plain version.
+- That a good change is accepted, that it's sent and matched to earlier writes by the command and address that you gave, and that it keeps the rules that aren't ranges. A change's other problems are only tested too, as is when a register's contents are unknown. Random batches are compared with a plain version, and sent to simulated chips.
 - Which problem is named for a bad name, a value that its type forbids or a reply's value that's out of range, the order of problems, and the wording of errors.
 
 `frame` checks on every call that a record's numbers are in their ranges, and would panic if they weren't.

@@ -215,6 +215,19 @@ pub fn change_any_names(
   register.unpack(frames[0])
 }
 
+// A change is sent with its own command, and keeps nothing from a write that had another.
+pub fn write_then_change(
+  register: Register<Clocks>,
+  first: u8,
+  contents: Clocks,
+  second: u8,
+  low: i128,
+) -> List<List<u8>> fails BadBatch {
+  claim if succeeds { first == second and result[1][0] == second }
+
+  build([register.write(first, contents), register.change(second, [("low", low)])])
+}
+
 // Whether the value is the one that's given for this field, or if none is, the other one.
 spec fn is_given_or(named: [(Str, i128)], field: Str, other: Int, value: Int) -> Bool {
   every (name, given) in named { name != field or value == given }
