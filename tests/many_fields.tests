@@ -76,3 +76,32 @@ test "when every field is out of range, the error's text names them all" {
   expect dividers.unpack([0xff; 9]) fails bad_reply
     and "{bad_reply}" == "in the reply, {offenses.join("; ")}"
 }
+
+data Presets {
+  a: u8 = 1,
+  b: u8 = 2,
+  c: u8 = 3,
+  d: u8 = 4,
+  e: u8 = 5,
+  f: u8 = 6,
+  g: u8 = 7,
+  h: u8 = 8,
+  i: u8 = 9,
+  j: u8 = 10,
+  k: u8 = 11,
+  l: u8 = 12,
+  m: u8 = 13,
+  n: u8 = 14,
+  o: u8 = 15,
+  p: u8 = 16,
+  q: u8 = 17,
+  r: u8 = 18,
+  s: u8 = 19,
+  t: u8 = 20,
+}
+
+test "every field of a long record gets its own default" {
+  presets = Register<Presets> { address: [0x44] }
+  expect build([presets.write_values(write, [])])
+    == [[0x02, 0x44, 1, 2, 3, 4, 5, 6, 7, 8, 9, 10, 11, 12, 13, 14, 15, 16, 17, 18, 19, 20]]
+}
