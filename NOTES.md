@@ -1,8 +1,5 @@
 # Notes
 
-## Open question
-Should a change use defaults when it has neither a reply nor an earlier write? You asked for a default wherever a field has no value, but there it would overwrite a field that you didn't name, whatever the chip holds, and rule 8 forbids that. So a change never uses a default, and each such field still has no value. To send the defaults, write by name.
-
 ## Rules that must always hold
 1. Unpacking a frame that was built from a record gives me that record.
 2. The chip gets the command, the address, and then my fields in declared order, most significant bit first.
@@ -31,6 +28,7 @@ Should a change use defaults when it has neither a reply nor an earlier write? Y
 - A range that its field's type can't hold, as in `i16 where 0 <= it <= 65535`, is refused.
 - A pattern on the record, such as `level is 0..=10`, isn't a field's range. Like the record's other rules, it's tried once every field is fine by itself. The first that's broken is named, and then every field with its number, in declared order. A Bool's number is 0 or 1.
 - A panic inside one of the user's own rules is a panic of `unpack` or `write_values`, or for a change, of `build`, even if it's in one of Stet's functions that the rule calls.
+- A panic in working out one of the user's own defaults is theirs too. It's a panic of `write_values`, when that default is used.
 - Where several range rules apply to a field, its range is what they all allow, and its width comes from that. The type is refused if the lowest low limit and the highest high limit that they state take more bits. An end that no rule states comes from the field's type.
 - A field is only refused for two widths if nothing else is wrong with it. A type's error is that of its first field that's refused.
 - A range of a single value, such as `it == 0`, takes at least one bit.
@@ -40,7 +38,7 @@ Should a change use defaults when it has neither a reply nor an earlier write? Y
 - A reply or a write whose values are bad names its out-of-range fields first.
 - A type whose line for `Record` has a `skip` is refused, since that field wouldn't come back from its frame.
 - Two writes may be to the same register if they have the same address, and the same record type, command or both. A type that merely has the same name is another type.
-- A change keeps the fields that it doesn't name from the batch's latest earlier write that may be to its register, or else from its reply. With neither, each has no value, even if it has a default.
+- A change keeps the fields that it doesn't name from the batch's latest earlier write that may be to its register, or else from its reply. With neither, each has no value, since a change never uses a default.
 - If that write has another record type or another command, a change that keeps any field is refused, even with a reply, and even if that write had a problem. It's otherwise checked only for its own names and numbers and its reply's length, and those problems come first.
 - A reply's command, address and padding are ignored, and so is its number for a field that the change names. Its other numbers only count as values of the batch, for rule 4, once they're kept.
 - If a change has both an earlier write and a reply, each kept field in which they differ is a problem, in declared order.

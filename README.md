@@ -73,11 +73,13 @@ for gain in 0..=31 { writes.push(control.change(write, [("gain", gain)])) }
 sweep = build(writes)  // 02 20 b1 80, 02 20 a0 80, 02 20 a1 80, ..., 02 20 bf 80
 ```
 
-Kept numbers come from the batch's latest earlier write of any kind that may be to the same register, which means one to the same address with the same record type, command or both. If that write has another record type or another command, a change that keeps any field is refused, even with a reply. If there's no such write, they come from the reply, and with neither, each has no value. A change never uses a default, since that could alter a field that you didn't name. If there are both, they have to agree on every kept field. A reply's command, address and padding are ignored, and so is its number for a field that you name.
+Kept numbers come from the batch's latest earlier write of any kind that may be to the same register, which means one to the same address with the same record type, command or both. If that write has another record type or another command, a change that keeps any field is refused, even with a reply. If there's no such write, they come from the reply, and with neither, each has no value. With a write and a reply, those have to agree on every kept field. A change never uses a default, since that could alter a field that you didn't name. A reply's command, address and padding are ignored, and so is its number for a field that you name.
 
 - **Nothing is remembered between batches.** Once you've sent a batch, an older reply is out of date, so read the register again.
 - **A batch can't tell apart twin chips,** since their registers have the same types and addresses. Give each chip its own batch.
 - **A write with another record type and another command counts as being to another register.** If it's really to the same one, a change doesn't see it, and may undo it.
+- **A change trusts any reply of the right length,** even all `ff` from a failed read, so long as the numbers that it keeps are allowed. Check that the read worked.
+- **A change sends zeros for bits that the record doesn't declare.** Above, the reply's `7f` goes back as `00`. Give a field to any bits that the chip uses.
 
 A change is checked as if you had given its kept numbers by name too, so the record's rules are tried on every frame. It can also have these problems:
 
@@ -164,6 +166,6 @@ The package reads your record type into a list of fields, each with a range, and
 
 `frame` checks on every call that a record's numbers are in their ranges, and would panic if they weren't.
 
-Stet doesn't build a record whose default breaks its field's own type. It can miss that if the default is computed from a type parameter, and then using that default is a panic of `write_values`.
+Stet doesn't build a record whose default breaks its field's own type. It can miss that if the default is computed from a type parameter, and then using that default is a panic of `write_values`. So is any other panic in working out one of your defaults, since the package doesn't catch those.
 
 **Your own rules can panic.** They run on whatever is in a reply or given to `write_values` or `change`. Most conditions that can't be worked out, such as `a / b < 2` when b is 0, just count as broken. But a rule can panic in arithmetic on an `i128`, as in `i128(a) * i128(b) <= 1000`, in a function that it calls, whether that's yours or Stet's, as in `a.pow(b) <= 1000`, or in a closure, an `every` or an `any`. That's a panic of `unpack` or `write_values`, or for a change, of `build`. Write `must not panic` at the top of a program that unpacks the register, and `stet prove` will point out such a rule. It reports any call of `build` or `frame` too, whatever your rules are.
