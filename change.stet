@@ -84,6 +84,7 @@ pub fn Change.outcome(self, address: [u8], earlier: Earlier) -> Outcome {
     @has_offenders_in(problems) and (earlier is :unknown(none) or not problems.is_empty())
   }
 
+  // Only a change that keeps a field needs to know the register's contents.
   var doubts = List<Problem>()
   if earlier is :unknown(some(reason)) and @keeps_any() { doubts.push(reason) }
 
@@ -105,7 +106,7 @@ pub fn Change.outcome(self, address: [u8], earlier: Earlier) -> Outcome {
       if differences.is_empty() { @completed(values) } else { @refused(differences) }
     }
     :left(_, values) => @completed(values)
-    // A mistake that has been reported mustn't be again for each change, so it may have no doubts.
+    // If an earlier write's problem made it unknown, that isn't reported again for each change.
     :unknown(_) if @keeps_any() => @refused(doubts)
     :unknown(_) => @completed([])
   }

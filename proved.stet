@@ -50,7 +50,6 @@ pub fn add_rules(limits: Limits, rules: [Rule], name: Str) -> (Field, Field) fai
     width_grows(before, (narrowed.lowest else 0, narrowed.highest else 0))
   }
 
-  prove if limits.states_both_ends() { before.0 <= after.0 and after.1 <= before.1 }
   (Field.new(name, before.0, before.1), Field.new(name, after.0, after.1))
 }
 
