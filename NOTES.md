@@ -5,16 +5,13 @@
 2. The chip gets the command, the address, and then my fields in declared order, most significant bit first.
 3. After its command and address, a frame is as long as the sum of the field widths, rounded up to whole bytes, and its padding bits are zero.
 4. If any value in my batch is outside its field's range, no frame is built, and every offending field is named with its value.
-5. A type with a numeric field that lacks a width is refused. A width is never guessed.
+5. A width is never guessed. A type is refused if a numeric field lacks a width, or if two range rules disagree about one. Every type that's accepted has the range that its rules all allow, and the frames that this gives.
 6. A reply never gives me a record that breaks its type's rules, and never crashes my program. The one exception is a panic inside one of my own rules, which is mine: the package doesn't catch it, and so needs no grant.
 7. When a batch or a reply is refused for a rule of the record, I'm told a rule that's really broken, and every field's value just as I gave it or the chip sent it.
-8. A change never alters a field that I didn't name. In its frame, each has the number that the batch last sent to that register, or if it sent none, the number in my reply.
+8. A change never alters a field that I didn't name. In its frame, each has the number that the batch last sent to that register, or if it sent none, the number in my reply. It never keeps a number from a write with another record type or command, nor one that a later write to its address, with its type or its command, may have replaced.
 9. Every frame that a batch builds unpacks to a record that keeps all of its type's rules.
-10. A batch without changes, in which no default is used, gives the same frames and problems as it did before there were changes.
-11. A number that I give is never replaced by a default, even if it's 0 or out of range.
-12. Good numbers by name that leave out some defaults give the same frame as the record that leaves out those fields.
-13. If two range rules disagree about a field's width, the type is refused. Every type that's accepted has the range that its rules all allow, and the frames that this gives.
-14. A change never keeps a number from a write with another record type or command, nor one that a later write to its address, with its type or its command, may have replaced.
+10. A number that I give is never replaced by a default, even if it's 0 or out of range.
+11. Good numbers by name that leave out some defaults give the same frame as the record that leaves out those fields.
 
 ## Other rules
 - The command byte and the address come on top of the fields' length.
