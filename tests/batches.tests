@@ -1,12 +1,8 @@
-import register_frames { BadBatch, Problem, Write, WriteProblem, build }
+import register_frames { Problem, Register, WriteProblem, build }
 import ./board {
   Control, Sample, Trim, control, every_kind, taps, taps_problems, trim, window, write,
 }
-
-fn complaint(writes: [Write]) -> Text {
-  _ = build(writes) catch e { return "{e}" }
-  "accepted"
-}
+import ./refusals { complaint, problems_of }
 
 test "a batch of different registers gives their frames in order" {
   frames = build([
@@ -46,7 +42,7 @@ test "every offending field in a batch is named with its value" {
 }
 
 test "a tuple is called that, and its fields go by their positions" {
-  pair = register_frames.Register<(u8, Bool)> { address: [] }
+  pair = Register<(u8, Bool)> { address: [] }
   expect complaint([pair.write_values(write, [("1", 2), ("0", 255)])])
     == "write 0 (tuple): 1 = 2 is outside 0..=1"
 }
@@ -85,17 +81,12 @@ test "a batch keeps the rules that aren't ranges" {
     ].join("; ")
 }
 
-fn problems_of(one: Write) -> List<Problem> {
-  _ = build([one]) catch bad { return bad.problems.map(each => each.problem) }
-  []
-}
-
 test "numbers in and around their ranges are refused for just the rules that they break" {
   for gain in -1..=8 {
     for tap in -1..=6 {
       for gain2 in -1..=6 {
         one = taps.write_values(write, [("gain2", gain2), ("gain", gain), ("tap", tap)])
-        expect problems_of(one) == taps_problems(gain, tap, gain2)
+        expect problems_of([one]) == taps_problems(gain, tap, gain2)
       }
     }
   }
@@ -103,21 +94,21 @@ test "numbers in and around their ranges are refused for just the rules that the
 
 test "a name has to match exactly" {
   name = each("gain2", "gai", "again", "Gain", "gain ", "")
-  expect problems_of(control.write_values(write, [("mode", 0), (name, 1), ("enable", 0)]))
+  expect problems_of([control.write_values(write, [("mode", 0), (name, 1), ("enable", 0)])])
     == [:missing_field("gain"), :unknown_field(name)]
 }
 
 data Filter { low_pass_cutoff_for_channel_1: u8, low_pass_cutoff_for_channel_2: u8 }
 
 test "long names that differ only at the end are told apart" {
-  filter = register_frames.Register<Filter> { address: [] }
+  filter = Register<Filter> { address: [] }
   named = [("low_pass_cutoff_for_channel_2", i128(2)), ("low_pass_cutoff_for_channel_1", 1)]
   expect build([filter.write_values(write, named)]) == [[write, 1, 2]]
 }
 
 test "each of a repeated field's numbers is checked" {
   one = taps.write_values(write, [("gain", 0), ("tap", 1), ("tap", 3), ("tap", 6), ("gain2", 0)])
-  expect problems_of(one)
+  expect problems_of([one])
     == [:out_of_range("tap", 6, 0, 5), :repeated_field("tap"), :forbidden("tap", 3)]
 }
 
@@ -137,7 +128,7 @@ test "names are accepted only if each field has one, and none is left over" (nam
   }
 
   one = taps.write_values(write, names.map(each => (each.name, i128(Int(each)))))
-  expect problems_of(one) == expected
+  expect problems_of([one]) == expected
   if expected.is_empty() {
     expect build([one]) == [[write, 0x32, 0b000_001_01, 0b0_0000000]]
   }
@@ -151,12 +142,12 @@ test "a batch matches a plain version" (rows: List<(NearOffset, NearRate)>) {
   var frames = List<List<u8>>(), problems = List<WriteProblem>()
   for index, (offset, rate) in rows {
     if not (-8 <= offset <= 7) {
-      problem: register_frames.Problem = :out_of_range("offset", offset, -8, 7)
+      problem: Problem = :out_of_range("offset", offset, -8, 7)
       problems.push(WriteProblem { index, register: "Trim", problem })
     }
 
     if not (1 <= rate <= 1000) {
-      problem: register_frames.Problem = :out_of_range("rate", rate, 1, 1000)
+      problem: Problem = :out_of_range("rate", rate, 1, 1000)
       problems.push(WriteProblem { index, register: "Trim", problem })
     }
 
@@ -180,7 +171,7 @@ type Level = Int where 0 <= it <= 31, it is 0..=10
 data Output { level: Level, reserved: Int = 0 } where 0 <= reserved <= 7
 
 test "a rule that isn't a range limits a field without narrowing it" {
-  output = register_frames.Register<Output> { address: [] }
+  output = Register<Output> { address: [] }
   expect build([output.write(write, Output { level: 10 })]) == [[write, 0b01010_000]]
   expect complaint([output.write_values(write, [("level", 11), ("reserved", 0)])])
     == "write 0 (Output): level = 11 is forbidden by its type"
@@ -193,8 +184,8 @@ data OnRecord { level: Int, gain: Int }
 
 test "such a rule names each offender on a field's type, and lists every field on the record" {
   named = [("level", i128(11)), ("gain", 21)]
-  expect problems_of(register_frames.Register<OnTypes> { address: [] }.write_values(write, named))
+  expect problems_of([Register<OnTypes> { address: [] }.write_values(write, named)])
     == [:forbidden("level", 11), :forbidden("gain", 21)]
-  expect problems_of(register_frames.Register<OnRecord> { address: [] }.write_values(write, named))
+  expect problems_of([Register<OnRecord> { address: [] }.write_values(write, named)])
     == [:broken_rule("level is 0..=10", [("level", 11), ("gain", 21)])]
 }

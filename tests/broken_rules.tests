@@ -1,17 +1,8 @@
 // What a user is told when a record's own rule is broken.
 
-import register_frames { Record, Register, WriteProblem, build }
+import register_frames { Register, WriteProblem, build }
 import ./board { Channel, Wide, write }
-
-fn batch_complaint<R: Record>(register: Register<R>, named: [(Str, i128)]) -> Text {
-  _ = build([register.write_values(write, named)]) catch e { return "{e}" }
-  "accepted"
-}
-
-fn reply_complaint<R: Record>(register: Register<R>, reply: [u8]) -> Text {
-  _ = register.unpack(reply) catch e { return "{e}" }
-  "accepted"
-}
+import ./refusals { complaint, reply_complaint }
 
 data Pump { level: Int, rate: Int, on: Bool }
   where 0 <= level <= 31, 0 <= rate <= 31, level is 0..=10, rate is 0..=20
@@ -19,14 +10,14 @@ data Pump { level: Int, rate: Int, on: Bool }
 const pump = Register<Pump> { address: [0x10] }
 
 test "a batch gives the first broken rule, and then every field's number in declared order" {
-  expect batch_complaint(pump, [("level", 12), ("rate", 25), ("on", 1)])
+  expect complaint([pump.write_values(write, [("level", 12), ("rate", 25), ("on", 1)])])
     == "write 0 (Pump): the fields break the rule `level is 0..=10` (level = 12, rate = 25, on = 1)"
-  expect batch_complaint(pump, [("on", 0), ("rate", 25), ("level", 3)])
+  expect complaint([pump.write_values(write, [("on", 0), ("rate", 25), ("level", 3)])])
     == "write 0 (Pump): the fields break the rule `rate is 0..=20` (level = 3, rate = 25, on = 0)"
 }
 
 test "a record's rule isn't tried until every field is fine by itself" {
-  expect batch_complaint(pump, [("level", 40), ("rate", 25), ("on", 1)])
+  expect complaint([pump.write_values(write, [("level", 40), ("rate", 25), ("on", 1)])])
     == "write 0 (Pump): level = 40 is outside 0..=31"
 }
 
@@ -55,7 +46,7 @@ test "a program can read the rule, and each field's name and number" {
 }
 
 test "a broken rule still comes before a name that's left over" {
-  expect batch_complaint(window, [("mid", 0), ("high", -3), ("low", 20)])
+  expect complaint([window.write_values(write, [("mid", 0), ("high", -3), ("low", 20)])])
     == [
       "write 0 (Window): the fields break the rule `low <= high` (low = 20, high = -3)",
       "write 0 (Window): there's no field named mid",
@@ -82,7 +73,7 @@ test "any refusal has a rule that's broken, and each value as it came" (given: L
 
   strict = Register<Strict> { address: [0x50] }
   start = Int(turn) % named.size
-  in_batch = batch_complaint(strict, named[start..] + named[..start])
+  in_batch = complaint([strict.write_values(write, named[start..] + named[..start])])
   in_reply = reply_complaint(strict, Register<Loose> { address: [0x50] }.frame(write, given))
 
   rules = [

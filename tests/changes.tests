@@ -1,5 +1,6 @@
-import register_frames { Problem, Register, Write, build }
+import register_frames { Problem, Register, build }
 import ./board { Control, Trim, control, taps, write }
+import ./refusals { complaint, problems_of }
 
 const trim = Register<Trim> { address: [0x21] }
 
@@ -10,16 +11,6 @@ const window = Register<Window> { address: [0x30] }
 const reply_a: List<u8> = [0xff, 0xff, 0xb1, 0x7f]  // mode 5, gain 17, enable 0
 const reply_b: List<u8> = [0xff, 0xff, 0xd0, 0x00]  // offset -3, rate 0
 const reply_c: List<u8> = [0xff, 0xff, 0xfb, 0x05]  // low -5, high 5
-
-fn complaint(writes: [Write]) -> Text {
-  _ = build(writes) catch bad { return "{bad}" }
-  "accepted"
-}
-
-fn problems_of(writes: [Write]) -> List<Problem> {
-  _ = build(writes) catch bad { return bad.problems.map(each => each.problem) }
-  []
-}
 
 test "a change keeps the other fields of its reply" {
   expect build([control.change(write, [("gain", 9)], reply_a)]) == [[0x02, 0x20, 0xa9, 0x00]]

@@ -1,5 +1,6 @@
-import register_frames { Problem, Register, Write, build }
+import register_frames { Register, build }
 import ./board { Channel, Gain, Mode, Wide, write }
+import ./refusals { complaint, problems_of }
 
 data Filter { reserved: Int = 0, cutoff: Gain, bypass: Bool = true, bias: Int = -3 }
   where 0 <= reserved <= 3, -8 <= bias <= 7
@@ -17,16 +18,6 @@ const filter = Register<Filter> { address: [0x40] }
 const alarm = Register<Alarm> { address: [0x41] }
 const pump = Register<Pump> { address: [0x42] }
 const mixer = Register<Mixer> { address: [0x43] }
-
-fn complaint(writes: [Write]) -> Text {
-  _ = build(writes) catch bad { return "{bad}" }
-  "accepted"
-}
-
-fn problems_of(writes: [Write]) -> List<Problem> {
-  _ = build(writes) catch bad { return bad.problems.map(each => each.problem) }
-  []
-}
 
 test "a field that's left out gets its default, as it does in a record" {
   expect build([filter.write_values(write, [("cutoff", 17)])]) == [[0x02, 0x40, 0x23, 0xd0]]

@@ -3,6 +3,7 @@ import ./board {
   Control, Mode, Sample, Taps, Trim, Window, control, every_kind, taps, taps_problems, trim, window,
   write,
 }
+import ./refusals { reply_complaint }
 
 test "unpacking a frame returns its record" (a: Control, b: Trim, c: Sample, d: Window) {
   expect control.unpack(control.frame(write, a)) == a
@@ -28,27 +29,22 @@ test "a reply of the wrong size is refused" {
   expect trim.unpack([0, 0, 0, 0]) fails :wrong_size(5, 4)
 }
 
-fn complaint<R: register_frames.Record>(register: Register<R>, reply: [u8]) -> Text {
-  _ = register.unpack(reply) catch e { return "{e}" }
-  "accepted"
-}
-
 test "a reply that breaks its type's rules is refused, with the reason" {
   // These are what a bus reads when no chip answers.
-  expect complaint(trim, [0xff; 5]) == "in the reply, rate = 1023 is outside 1..=1000"
-  expect complaint(trim, [0; 5]) == "in the reply, rate = 0 is outside 1..=1000"
+  expect reply_complaint(trim, [0xff; 5]) == "in the reply, rate = 1023 is outside 1..=1000"
+  expect reply_complaint(trim, [0; 5]) == "in the reply, rate = 0 is outside 1..=1000"
 
-  expect complaint(window, [0, 0, 0b011_000_00, 0])
+  expect reply_complaint(window, [0, 0, 0b011_000_00, 0])
     == "in the reply, divider = 3 is forbidden by its type"
-  expect complaint(window, [0, 0, 0b000_010_00, 0b1_0000000])
+  expect reply_complaint(window, [0, 0, 0b000_010_00, 0b1_0000000])
     == "in the reply, the fields break the rule `low <= high` (divider = 0, low = 2, high = 1)"
-  expect complaint(window, [0]) == "the reply has 1 byte, not 4"
+  expect reply_complaint(window, [0]) == "the reply has 1 byte, not 4"
 }
 
 data Digits { tens: Int, ones: Int } where 0 <= tens <= 9, 0 <= ones <= 9
 
 test "every offending field of a reply is named" {
-  expect complaint(Register<Digits> { address: [] }, [0, 0xaf])
+  expect reply_complaint(Register<Digits> { address: [] }, [0, 0xaf])
     == "in the reply, tens = 10 is outside 0..=9; ones = 15 is outside 0..=9"
 }
 
@@ -80,7 +76,7 @@ test "every possible reply is refused for just the rules that it breaks" {
 data Ratio { top: Mode, bottom: Mode } where top / bottom < 2
 
 test "a reply for which a rule can't be worked out is refused" {
-  expect complaint(Register<Ratio> { address: [] }, [0, 0b001_000_00])
+  expect reply_complaint(Register<Ratio> { address: [] }, [0, 0b001_000_00])
     == "in the reply, the fields break the rule `top / bottom < 2` (top = 1, bottom = 0)"
 }
 
@@ -92,7 +88,7 @@ Pins is register_frames.Record { may read, build }
 
 test "a reply that breaks a claim of its type is refused" {
   pins = Register<Pins> { address: [] }
-  expect complaint(pins, [0, 0b001_001_00])
+  expect reply_complaint(pins, [0, 0b001_001_00])
     == "in the reply, the fields break the rule `@input != @output` (input = 1, output = 1)"
   expect pins.unpack([0, 0b001_010_00]) == Pins { input: 1, output: 2 }
 }
@@ -120,7 +116,7 @@ test "a sized field takes whatever its bits spell" (body: [u8; 22]) {
 data Overstated { total: Int, count: Size } where 0 <= total < 1 << 64, count < 1 << 64
 
 test "a reply with a number that's too large for its type is refused" {
-  expect complaint(Register<Overstated> { address: [] }, [0xff; 17])
+  expect reply_complaint(Register<Overstated> { address: [] }, [0xff; 17])
     == [
       "in the reply, total = 18446744073709551615 is forbidden by its type",
       "count = 18446744073709551615 is forbidden by its type",

@@ -3,6 +3,7 @@
 import random
 import register_frames { Register, Write, build }
 import ./board { write }
+import ./refusals { complaint }
 
 // These are two views of one register.
 data Pair { a: u8, b: u8 }
@@ -10,11 +11,6 @@ data Word { number: u16 }
 
 const pair = Register<Pair> { address: [0x20] }
 const word = Register<Word> { address: [0x20] }
-
-fn complaint(writes: [Write]) -> Text {
-  _ = build(writes) catch bad { return "{bad}" }
-  "accepted"
-}
 
 test "a change doesn't undo a write of another record type" {
   expect complaint([
