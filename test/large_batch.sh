@@ -3,15 +3,7 @@
 # They take a second or two, where a search for each change's earlier write would take minutes.
 # It also builds a million writes by name that leave out a default, and refuses a million changes
 # that each follow another command or another record type.
-set -e
-
-package=$PWD
-work=$(mktemp -d)
-trap 'rm -rf "$work"' EXIT
-cd "$work"
-mkdir src
-head -n 1 "$package/package.stet" > package.stet
-stet add "$package" bench/register_frames > added.log 2>&1
+. test/setup.sh
 
 cat > src/main.stet <<'END'
 import bench/register_frames { Register, Write, build }

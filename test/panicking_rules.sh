@@ -1,15 +1,7 @@
 #!/bin/sh
 # README.md says that `must not panic` finds a rule that a reply could make panic. This tries that
 # from a program that imports the package.
-set -e
-
-package=$PWD
-work=$(mktemp -d)
-trap 'rm -rf "$work"' EXIT
-cd "$work"
-mkdir src
-head -n 1 "$package/package.stet" > package.stet
-stet add "$package" bench/register_frames > added.log 2>&1
+. test/setup.sh
 
 # Proves a program that unpacks any reply to a register with this rule.
 prove_with() {

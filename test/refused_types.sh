@@ -1,15 +1,7 @@
 #!/bin/sh
 # Adds the package to a new program, which must build only if its register's fields have widths
 # and the package can see them.
-set -e
-
-package=$PWD
-work=$(mktemp -d)
-trap 'rm -rf "$work"' EXIT
-cd "$work"
-mkdir src
-head -n 1 "$package/package.stet" > package.stet
-stet add "$package" bench/register_frames > added.log 2>&1
+. test/setup.sh
 
 # Builds a program whose register is declared like this.
 build_with() {

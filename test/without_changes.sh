@@ -1,15 +1,7 @@
 #!/bin/sh
 # A program that builds a batch proves some of the package's claims again. One that has no changes
 # stores none of a change's functions, so those proofs differ from the package's own.
-set -e
-
-package=$PWD
-work=$(mktemp -d)
-trap 'rm -rf "$work"' EXIT
-cd "$work"
-mkdir src
-head -n 1 "$package/package.stet" > package.stet
-stet add "$package" bench/register_frames > added.log 2>&1
+. test/setup.sh
 
 cat > src/main.stet <<'END'
 import bench/register_frames { Register, build }
