@@ -1,6 +1,6 @@
 import register_frames { Problem, Register, WriteProblem, build }
 import ./board {
-  Control, Sample, Trim, control, every_kind, taps, taps_problems, trim, window, write,
+  Control, Sample, Trim, band, control, every_kind, taps, taps_problems, trim, write,
 }
 import ./refusals { complaint, problems_of }
 
@@ -71,13 +71,13 @@ test "a value for no field is refused, though every field has one" {
 
 test "a batch keeps the rules that aren't ranges" {
   expect complaint([
-    window.write_values(write, [("divider", 3), ("low", 9), ("high", 0)]),
-    window.write_values(write, [("divider", 0), ("low", 2), ("high", 1)]),
+    band.write_values(write, [("divider", 3), ("low", 9), ("high", 0)]),
+    band.write_values(write, [("divider", 0), ("low", 2), ("high", 1)]),
   ])
     == [
-      "write 0 (Window): low = 9 is outside 0..=7",
-      "write 0 (Window): divider = 3 is forbidden by its type",
-      "write 1 (Window): the fields break the rule `low <= high` (divider = 0, low = 2, high = 1)",
+      "write 0 (Band): low = 9 is outside 0..=7",
+      "write 0 (Band): divider = 3 is forbidden by its type",
+      "write 1 (Band): the fields break the rule `low <= high` (divider = 0, low = 2, high = 1)",
     ].join("; ")
 }
 

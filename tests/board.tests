@@ -37,9 +37,14 @@ pub const every_kind = Register<Sample> { address: [] }
 
 // It has rules that aren't ranges, on a field's type and on the record.
 pub type Divider = Int where 0 <= it <= 5, it != 3
-pub data Window { divider: Divider, low: Mode, high: Mode } where low <= high
+pub data Band { divider: Divider, low: Mode, high: Mode } where low <= high
 
-pub const window = Register<Window> { address: [0x31] }
+pub const band = Register<Band> { address: [0x31] }
+
+// Its fields are signed, and have a rule between them.
+pub data Window { low: Int, high: Int } where -128 <= low <= 127, -128 <= high <= 127, low <= high
+
+pub const window = Register<Window> { address: [0x30] }
 
 // It has a forbidden value in its middle field and in its last, and two rules between fields. One
 // field's name begins with another's.

@@ -1,7 +1,7 @@
 // What a user is told when a record's own rule is broken.
 
 import register_frames { Register, WriteProblem, build }
-import ./board { Channel, Wide, write }
+import ./board { Channel, Wide, window, write }
 import ./refusals { complaint, reply_complaint }
 
 data Pump { level: Int, rate: Int, on: Bool }
@@ -26,10 +26,6 @@ test "a reply gives the first broken rule, and then what the chip sent" {
     == "in the reply, the fields break the rule `level is 0..=10` (level = 12, rate = 25, on = 1)"
   expect pump.unpack([0xff, 0xff, 0x55, 0x20]) == Pump { level: 10, rate: 20, on: true }
 }
-
-data Window { low: Int, high: Int } where -128 <= low <= 127, -128 <= high <= 127, low <= high
-
-const window = Register<Window> { address: [0x30] }
 
 test "a negative number is shown with its sign" {
   expect reply_complaint(window, [0xff, 0xff, 0x14, 0xfd])

@@ -1,12 +1,8 @@
 import register_frames { Problem, Register, build }
-import ./board { Control, Trim, control, taps, write }
+import ./board { Control, Trim, Window, control, taps, window, write }
 import ./refusals { complaint, problems_of }
 
-const trim = Register<Trim> { address: [0x21] }
-
-data Window { low: Int, high: Int } where -128 <= low <= 127, -128 <= high <= 127, low <= high
-
-const window = Register<Window> { address: [0x30] }
+const trim_at_21 = Register<Trim> { address: [0x21] }
 
 const reply_a: List<u8> = [0xff, 0xff, 0xb1, 0x7f]  // mode 5, gain 17, enable 0
 const reply_b: List<u8> = [0xff, 0xff, 0xd0, 0x00]  // offset -3, rate 0
@@ -18,9 +14,9 @@ test "a change keeps the other fields of its reply" {
 }
 
 test "a change can mend a bad field, but can't keep one" {
-  expect build([trim.change(write, [("rate", 500)], reply_b)]) == [[0x02, 0x21, 0xd7, 0xd0]]
+  expect build([trim_at_21.change(write, [("rate", 500)], reply_b)]) == [[0x02, 0x21, 0xd7, 0xd0]]
 
-  keeps_rate = trim.change(write, [("offset", 9)], reply_b)
+  keeps_rate = trim_at_21.change(write, [("offset", 9)], reply_b)
   expect complaint([keeps_rate])
     == "write 0 (Trim): offset = 9 is outside -8..=7; write 0 (Trim): in the reply, rate = 0 is outside 1..=1000"
   expect problems_of([keeps_rate])
@@ -43,7 +39,7 @@ test "kept numbers are checked among the change's own, in the order of a write b
 }
 
 test "a change's number isn't blamed on the reply, even if that has the same one" {
-  expect problems_of([trim.change(write, [("rate", 0)], reply_b)])
+  expect problems_of([trim_at_21.change(write, [("rate", 0)], reply_b)])
     == [:out_of_range("rate", 0, 1, 1000)]
 }
 
@@ -73,9 +69,9 @@ test "a reply of the wrong length is a problem though nothing is kept, and no ru
 test "a change keeps what the latest write to its register leaves" {
   frames = build([
     control.change(write, [("gain", 9)], reply_a),
-    trim.write(write, Trim { offset: -3, rate: 1000 }),
+    trim_at_21.write(write, Trim { offset: -3, rate: 1000 }),
     control.change(write, [("enable", 1)]),
-    trim.change(write, [("offset", 7)]),
+    trim_at_21.change(write, [("offset", 7)]),
     control.change(write, [("mode", 0)]),
   ])
 
@@ -109,9 +105,9 @@ test "each kept field that differs is named after the change's own problems, wit
   expect problems_of([
     control.write(write, Control { mode: 0, gain: 0, enable: true }),
     control.change(write, []),
-    trim.write(write, Trim { offset: 0, rate: 1 }),
+    trim_at_21.write(write, Trim { offset: 0, rate: 1 }),
     control.change(write, [("gain", 32)], reply_a),
-    trim.change(write, [("offset", 1)], reply_b),
+    trim_at_21.change(write, [("offset", 1)], reply_b),
   ])
     == [
       :out_of_range("gain", 32, 0, 31),
@@ -171,40 +167,6 @@ test "nothing is kept from another address, or by a write by name" {
     == refusal
   expect complaint([control.write(write, contents), control.write_values(write, [("gain", 9)])])
     == refusal
-}
-
-test "nothing is kept from another command, though a change of every field can follow it" {
-  first = window.write(0x82, Window { low: 1, high: 2 })
-  expect problems_of([first, window.change(write, [("low", 0)])]) == [:other_command(0)]
-  expect build([first, window.change(write, [("low", 0), ("high", 3)])])
-    == [[0x82, 0x30, 1, 2], [write, 0x30, 0, 3]]
-}
-
-data Pair<T> { low: T, high: T }
-
-test "nothing is kept from another record type, though it has the same name and address" {
-  refusal: List<Problem> = [:other_record_type(0)]
-  namesake = Register<board.Window> { address: [0x30] }
-  expect problems_of([
-    namesake.write(write, board.Window { divider: 0, low: 1, high: 2 }),
-    window.change(write, [("low", 0)]),
-  ]) == refusal
-  expect problems_of([
-    Register<Pair<u8>> { address: [] }.write(write, Pair<u8> { low: 1, high: 2 }),
-    Register<Pair<i8>> { address: [] }.change(write, [("low", 0)]),
-  ]) == refusal
-  expect problems_of([
-    Register<(u8, u8)> { address: [] }.write(write, (1, 2)),
-    Register<(u8, i8)> { address: [] }.change(write, [("0", 0)]),
-  ]) == refusal
-}
-
-type Settings = Window
-
-test "a second name for a record type is the same type" {
-  settings = Register<Settings> { address: [0x30] }
-  frames = build([window.change(write, [], reply_c), settings.change(write, [("low", 0)])])
-  expect frames[1] == [write, 0x30, 0, 5]
 }
 
 // Its rules panic if they're tried on a code above 1.

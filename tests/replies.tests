@@ -1,15 +1,15 @@
 import register_frames { BadReply, Register }
 import ./board {
-  Control, Mode, Sample, Taps, Trim, Window, control, every_kind, taps, taps_problems, trim, window,
+  Band, Control, Mode, Sample, Taps, Trim, band, control, every_kind, taps, taps_problems, trim,
   write,
 }
 import ./refusals { reply_complaint }
 
-test "unpacking a frame returns its record" (a: Control, b: Trim, c: Sample, d: Window) {
+test "unpacking a frame returns its record" (a: Control, b: Trim, c: Sample, d: Band) {
   expect control.unpack(control.frame(write, a)) == a
   expect trim.unpack(trim.frame(write, b)) == b
   expect every_kind.unpack(every_kind.frame(write, c)) == c
-  expect window.unpack(window.frame(write, d)) == d
+  expect band.unpack(band.frame(write, d)) == d
 }
 
 test "a read request is as long as its reply" {
@@ -34,11 +34,11 @@ test "a reply that breaks its type's rules is refused, with the reason" {
   expect reply_complaint(trim, [0xff; 5]) == "in the reply, rate = 1023 is outside 1..=1000"
   expect reply_complaint(trim, [0; 5]) == "in the reply, rate = 0 is outside 1..=1000"
 
-  expect reply_complaint(window, [0, 0, 0b011_000_00, 0])
+  expect reply_complaint(band, [0, 0, 0b011_000_00, 0])
     == "in the reply, divider = 3 is forbidden by its type"
-  expect reply_complaint(window, [0, 0, 0b000_010_00, 0b1_0000000])
+  expect reply_complaint(band, [0, 0, 0b000_010_00, 0b1_0000000])
     == "in the reply, the fields break the rule `low <= high` (divider = 0, low = 2, high = 1)"
-  expect reply_complaint(window, [0]) == "the reply has 1 byte, not 4"
+  expect reply_complaint(band, [0]) == "the reply has 1 byte, not 4"
 }
 
 data Digits { tens: Int, ones: Int } where 0 <= tens <= 9, 0 <= ones <= 9
@@ -53,9 +53,9 @@ test "every possible reply is either read exactly or refused" {
     (divider, low, high) = (bits >> 6, (bits >> 3) & 7, bits & 7)
     reply: List<u8> = [0, 0, u8(bits >> 1), u8((bits & 1) << 7)]
     if divider <= 5 and divider != 3 and low <= high {
-      expect window.unpack(reply) == Window { divider, low, high }
+      expect band.unpack(reply) == Band { divider, low, high }
     } else {
-      expect window.unpack(reply) fails :bad_values(_)
+      expect band.unpack(reply) fails :bad_values(_)
     }
   }
 }

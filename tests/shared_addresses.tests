@@ -1,9 +1,9 @@
 // Batches in which writes to one address have several record types or commands.
 
 import random
-import register_frames { Register, Write, build }
-import ./board { write }
-import ./refusals { complaint }
+import register_frames { Problem, Register, Write, build }
+import ./board { Divider, Mode, window, write }
+import ./refusals { complaint, problems_of }
 
 // These are two views of one register.
 data Pair { a: u8, b: u8 }
@@ -58,6 +58,39 @@ test "another record type is named even if that write has a problem" {
     == "write 0 (Word): number has no value; write 1 (Pair): write 0 may be to the same register, but has another record type"
 }
 
+// This is meant to have the same name as the board's Window.
+data Window { divider: Divider, low: Mode, high: Mode } where low <= high
+
+data Bounds<T> { low: T, high: T }
+
+test "nothing is kept from another record type, though it has the same name and address" {
+  refusal: List<Problem> = [:other_record_type(0)]
+  namesake = Register<Window> { address: [0x30] }
+  expect problems_of([
+    namesake.write(write, Window { divider: 0, low: 1, high: 2 }),
+    window.change(write, [("low", 0)]),
+  ]) == refusal
+  expect problems_of([
+    Register<Bounds<u8>> { address: [] }.write(write, Bounds<u8> { low: 1, high: 2 }),
+    Register<Bounds<i8>> { address: [] }.change(write, [("low", 0)]),
+  ]) == refusal
+  expect problems_of([
+    Register<(u8, u8)> { address: [] }.write(write, (1, 2)),
+    Register<(u8, i8)> { address: [] }.change(write, [("0", 0)]),
+  ]) == refusal
+}
+
+type Settings = board.Window
+
+test "a second name for a record type is the same type" {
+  settings = Register<Settings> { address: [0x30] }
+  frames = build([
+    window.change(write, [], [0xff, 0xff, 0xfb, 0x05]),
+    settings.change(write, [("low", 0)]),
+  ])
+  expect frames[1] == [write, 0x30, 0, 5]
+}
+
 // This chip picks its register by the command.
 const by_command = Register<Pair> { address: [] }
 
@@ -72,6 +105,13 @@ test "a change doesn't copy the fields of a write with another command" {
   expect complaint(written + [by_command.change(0x10, [("b", 9)], [0xff, 3, 4])]) == refusal
   expect build(written + [by_command.change(0x11, [("b", 9)])])
     == [[0x10, 1, 2], [0x11, 3, 4], [0x11, 3, 9]]
+}
+
+test "nothing is kept from another command, though a change of every field can follow it" {
+  first = window.write(0x82, board.Window { low: 1, high: 2 })
+  expect problems_of([first, window.change(write, [("low", 0)])]) == [:other_command(0)]
+  expect build([first, window.change(write, [("low", 0), ("high", 3)])])
+    == [[0x82, 0x30, 1, 2], [write, 0x30, 0, 3]]
 }
 
 test "a write with another record type and another command is to another register" {
