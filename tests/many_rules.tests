@@ -68,6 +68,7 @@ test "each of a record's 24 range rules counts toward a width" {
   expect switches.frame(write, Switches {}) == [write, 0xff, 0xff, 0xff]
 }
 
+// `it >= 0` adds nothing to a u8. It's there so that the rule that gives the width comes third.
 type Mode = u8 where it >= 0, it >= 1, it <= 7
 
 data Control { mode: Mode, enable: Bool }

@@ -20,7 +20,7 @@ test "a change doesn't undo a write of another record type" {
   ]) == "write 2 (Pair): write 1 may be to the same register, but has another record type"
 }
 
-test "nor does it trust a reply from before that write" {
+test "a change doesn't trust a reply from before a write of another record type" {
   expect complaint([
     word.write(write, Word { number: 0x0304 }),
     pair.change(write, [("b", 9)], [0xff, 0xff, 1, 2]),
@@ -168,10 +168,10 @@ test "no change alters a byte that it doesn't name, on a register that has two r
   try_on_chip([write], (_, _) => 0)
 }
 
-test "nor on a chip that picks its register by the command" {
+test "no change alters a byte that it doesn't name, on a chip that picks its register by command" {
   try_on_chip([0x10, 0x11], (command, _) => command - 0x10)
 }
 
-test "nor on one that has two commands for each of its registers" {
+test "no change alters a byte that it doesn't name, on a chip with two commands for each register" {
   try_on_chip([0x02, 0x82], (_, is_word) => if is_word { 1 } else { 0 })
 }

@@ -2,6 +2,7 @@
 
 import register_frames { Register, build }
 import ./board { Gain, Mode, write }
+import ./refusals { complaint, problems_of }
 
 data Quiet { reserved: Int = 0, cutoff: Int }
   where 0 <= reserved <= 7, 0 <= cutoff <= 31, reserved is 0
@@ -12,6 +13,31 @@ test "a pattern keeps reserved bits clear, and in their place" {
   expect build([quiet.write_values(write, [("cutoff", 17), ("reserved", 1)])]) fails bad
     and "{bad}"
       == "write 0 (Quiet): the fields break the rule `reserved is 0` (reserved = 1, cutoff = 17)"
+}
+
+// The data sheet gives it five bits, but allows fewer values than those can hold.
+type Level = Int where 0 <= it <= 31, it is 0..=10
+
+data Output { level: Level, reserved: Int = 0 } where 0 <= reserved <= 7
+
+test "a rule that isn't a range limits a field without narrowing it" {
+  output = Register<Output> { address: [] }
+  expect build([output.write(write, Output { level: 10 })]) == [[write, 0b01010_000]]
+  expect complaint([output.write_values(write, [("level", 11), ("reserved", 0)])])
+    == "write 0 (Output): level = 11 is forbidden by its type"
+}
+
+data OnTypes { level: Level, gain: Level }
+
+data OnRecord { level: Int, gain: Int }
+  where 0 <= level <= 31, level is 0..=10, 0 <= gain <= 31, gain is 0..=10
+
+test "a pattern on a field's type names each offender, and one on the record lists every field" {
+  named = [("level", i128(11)), ("gain", 21)]
+  expect problems_of([Register<OnTypes> { address: [] }.write_values(write, named)])
+    == [:forbidden("level", 11), :forbidden("gain", 21)]
+  expect problems_of([Register<OnRecord> { address: [] }.write_values(write, named)])
+    == [:broken_rule("level is 0..=10", [("level", 11), ("gain", 21)])]
 }
 
 type Bias = Int where -8 <= it <= 7
