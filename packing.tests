@@ -1,8 +1,12 @@
-const control = [Field.new("mode", 0, 7), Field.new("gain", 0, 31), Field.new("enable", 0, 1)]
+const control_fields = [
+  Field.new("mode", 0, 7),
+  Field.new("gain", 0, 31),
+  Field.new("enable", 0, 1),
+]
 
 test "the layout, worked by hand" {
-  expect pack(control, [5, 17, 1]) == [0b101_10001, 0b1_0000000]
-  expect unpack(control, [0b101_10001, 0b1_0000000]) == [5, 17, 1]
+  expect pack(control_fields, [5, 17, 1]) == [0b101_10001, 0b1_0000000]
+  expect unpack(control_fields, [0b101_10001, 0b1_0000000]) == [5, 17, 1]
   expect pack([], []) == []
 }
 

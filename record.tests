@@ -1,3 +1,5 @@
+import ./tests/board { Bias, Mode, Octet, Wide }
+
 fn summary<R: Record>() -> Text {
   fields_of<R>.map(field => "{field.name} {field.low}..={field.high} in {field.width}").join(", ")
 }
@@ -7,11 +9,10 @@ fn refusal<R: Record>() -> Text {
   "accepted"
 }
 
-type Mode = Int where 0 <= it <= 7
-type Gain = u8 where it < 1 << 5
+type ByteGain = u8 where it < 1 << 5
 
-data Control { mode: Mode, gain: Gain, enable: Bool }
-expect summary<Control>() == "mode 0..=7 in 3, gain 0..=31 in 5, enable 0..=1 in 1"
+data RulesOnTypes { mode: Mode, gain: ByteGain, enable: Bool }
+expect summary<RulesOnTypes>() == "mode 0..=7 in 3, gain 0..=31 in 5, enable 0..=1 in 1"
 expect summary<(Mode, Bool)>() == "0 0..=7 in 3, 1 0..=1 in 1"
 
 data RulesOnRecord { trim: Int, rate: u16 } where -8 <= trim < 8, rate > 0, rate <= 1000
@@ -19,10 +20,11 @@ expect summary<RulesOnRecord>() == "trim -8..=7 in 4, rate 1..=1000 in 10"
 
 // Where several ranges apply, the field's range is what they all allow.
 type SlowMode = Mode where it < 5
-type Channel = distinct Mode
-type Count = Size where it <= 15
+type DistinctMode = distinct Mode
+type Tally = Size where it <= 15
 
-data Narrowed { slow: SlowMode, channel: Channel, gain: Gain, count: Count } where gain >= 2
+data Narrowed { slow: SlowMode, channel: DistinctMode, gain: ByteGain, count: Tally }
+  where gain >= 2
 
 expect summary<Narrowed>()
   == "slow 0..=4 in 3, channel 0..=7 in 3, gain 2..=31 in 5, count 0..=15 in 4"
@@ -30,16 +32,15 @@ expect summary<Narrowed>()
 data Sized { a: u8, b: u16, c: u32, d: u64, e: i8, f: i16, g: i32 }
 expect fields_of<Sized>.map(field => field.width) == [8, 16, 32, 64, 8, 16, 32]
 
-type Serial = u64 where it < 0xffff_ffff_ffff_ffff
-type Wide = i128 where -(1 << 71) <= it < 1 << 71
+type AlmostU64 = u64 where it < 0xffff_ffff_ffff_ffff
 
-data BeyondInt { serial: Serial, wide: Wide }
+data BeyondInt { serial: AlmostU64, wide: Wide }
 expect fields_of<BeyondInt>.map(field => field.high) == [0xffff_ffff_ffff_fffe, (1 << 71) - 1]
 expect fields_of<BeyondInt>.map(field => field.width) == [64, 72]
 
-type Divider = Int where 0 <= it <= 7, it != 3
+type NotThree = Int where 0 <= it <= 7, it != 3
 
-data OtherRules { divider: Divider, gain: Gain, enable: Bool } where enable or gain == 0
+data OtherRules { divider: NotThree, gain: ByteGain, enable: Bool } where enable or gain == 0
 expect fields_of<OtherRules>.map(field => field.width) == [3, 5, 1]
 
 data NoRange { mode: Mode, gain: Int }
@@ -66,12 +67,12 @@ expect refusal<(Bool, Int)>()
 
 type ByPattern = u8 where it is 0..=7
 
-data Joined { mode: u8, gain: u8 } where mode <= 7 and gain <= 31
+data JoinedBytes { mode: u8, gain: u8 } where mode <= 7 and gain <= 31
 data Patterned { mode: ByPattern }
 
 test "a range that can't be read isn't taken for a whole byte" {
-  expect refusal<Joined>().starts_with(
-    "Joined.mode has no bit width, since `mode <= 7 and gain <= 31` isn't a plain range."
+  expect refusal<JoinedBytes>().starts_with(
+    "JoinedBytes.mode has no bit width, since `mode <= 7 and gain <= 31` isn't a plain range."
   )
   expect refusal<Patterned>()
     .starts_with("Patterned.mode has no bit width, since `it is 0..=7` isn't a plain range.")
@@ -95,14 +96,12 @@ expect summary<TightFirst>() == "trim -5..=3 in 4"
 expect summary<TightLast>() == "trim -5..=3 in 4"
 expect summary<TighterType>() == "slow 0..=4 in 3"
 
-data Quiet { reserved: Int = 0, cutoff: Int }
+data Zeroed { reserved: Int = 0, cutoff: Int }
   where 0 <= reserved <= 7, 0 <= cutoff <= 31, reserved == 0
 
-type LowGain = Gain where it <= 10
-type Bias = Int where -8 <= it <= 7
-type Octet = Int where 0 <= it <= 255
+type LowGain = ByteGain where it <= 10
 
-data Capped { mode: Mode, gain: Gain, enable: Bool } where gain <= 10
+data Capped { mode: Mode, gain: ByteGain, enable: Bool } where gain <= 10
 data CappedByType { mode: Mode, gain: LowGain, enable: Bool }
 data Positive { bias: Bias, enable: Bool } where bias >= 0
 data TightType { mode: Mode } where -8 <= mode <= 31
@@ -112,8 +111,8 @@ data Octets { a: Octet, b: Octet } where a <= 7, b <= 31
 fn reason<R: Record>() -> Text { refusal<R>().cut_text(". ").0 }
 
 test "a field whose ranges give two widths is refused" {
-  expect reason<Quiet>()
-    == "Quiet.reserved has no bit width, since its ranges give both 1 and 3 bits"
+  expect reason<Zeroed>()
+    == "Zeroed.reserved has no bit width, since its ranges give both 1 and 3 bits"
   expect reason<Capped>() == "Capped.gain has no bit width, since its ranges give both 4 and 5 bits"
   expect reason<CappedByType>()
     == "CappedByType.gain has no bit width, since its ranges give both 4 and 5 bits"
@@ -125,7 +124,7 @@ test "a field whose ranges give two widths is refused" {
 }
 
 test "the error for two widths gives the pattern that allows the same values" {
-  expect refusal<Quiet>().ends_with(
+  expect refusal<Zeroed>().ends_with(
     "bits. Keep the range that has the chip's width. To allow fewer values in the same bits, use a pattern in place of a tighter range, as in `reserved is 0`."
   )
   expect refusal<Capped>().ends_with("as in `gain is 0..=10`.")
@@ -142,17 +141,18 @@ test "any other reason to refuse a field comes before its two widths" {
 }
 
 data Reading { level: i16, is_ready: Bool } where 0 <= level <= 65535
-data Offset { trim: u16 } where -2048 <= trim <= 2047
-data Sample { level: u8 } where level <= 1023
-data Step { step: Size } where -8 <= step <= 7
+data Skew { trim: u16 } where -2048 <= trim <= 2047
+data Overfull { level: u8 } where level <= 1023
+data Stride { step: Size } where -8 <= step <= 7
 data PastBothEnds { trim: i8 } where -1000 <= trim <= 1000
 
 test "a range isn't cut down to what its field's type can hold" {
   expect refusal<Reading>()
     == "Reading.level has no bit width, since its range has values that its type can't hold. Give it a type that holds them all, such as `Int`."
-  expect refusal<Offset>().starts_with("Offset.trim has no bit width, since its range has values")
-  expect refusal<Sample>().starts_with("Sample.level has no bit width, since its range has values")
-  expect refusal<Step>().starts_with("Step.step has no bit width, since its range has values")
+  expect refusal<Skew>().starts_with("Skew.trim has no bit width, since its range has values")
+  expect refusal<Overfull>()
+    .starts_with("Overfull.level has no bit width, since its range has values")
+  expect refusal<Stride>().starts_with("Stride.step has no bit width, since its range has values")
   expect refusal<PastBothEnds>()
     .starts_with("PastBothEnds.trim has no bit width, since its range has values")
 }

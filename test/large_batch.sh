@@ -8,8 +8,8 @@
 cat > src/main.stet <<'END'
 import bench/register_frames { Register, Write, build }
 
-data Pair { kept: u16 = 0x1234, swept: u8 }
-data Triple { kept: u8, swept: u8, spare: u8 }
+data Swept { kept: u16 = 0x1234, swept: u8 }
+data Padded { kept: u8, swept: u8, spare: u8 }
 
 const address_count = 50_000
 
@@ -17,7 +17,7 @@ const address_count = 50_000
 fn sweep(count: Int, first_value: i128) -> List<Write> {
   List.filled_by(count, i => {
     address = u16(i % address_count).be_bytes()
-    register = Register<Pair> { address }
+    register = Register<Swept> { address }
     if i >= address_count { return register.change(2, [("swept", i / address_count)]) }
     register.change(2, [("swept", first_value)], concat([[0, 0, 0], address, [0xff]]))
   })
@@ -28,8 +28,8 @@ fn alternate(count: Int) -> List<Write> {
   List.filled_by(count, i => {
     (address, pass) = (u16(i % address_count).be_bytes(), i / address_count)
     command = u8((pass + 1) / 2)
-    if pass / 2 % 2 == 0 { return Register<Pair> { address }.change(command, [], [0; 6]) }
-    Register<Triple> { address }.change(command, [], [0; 6])
+    if pass / 2 % 2 == 0 { return Register<Swept> { address }.change(command, [], [0; 6]) }
+    Register<Padded> { address }.change(command, [], [0; 6])
   })
 }
 
@@ -46,7 +46,7 @@ fn main() {
     Console.print("{right} frames, {bad.problems.size} problems")
   }
 
-  register = Register<Pair> { address: [] }
+  register = Register<Swept> { address: [] }
   frames = build(List.filled_by(count, i => register.write_values(2, [("swept", i % 256)])))
   Console.print("{frames.count(frame => frame[..3] == [2, 0x12, 0x34])} defaults")
 

@@ -6,11 +6,11 @@
 cat > src/main.stet <<'END'
 import bench/register_frames { Register, build }
 
-data Control { gain: u8, enable: Bool }
+data Switch { gain: u8, enable: Bool }
 
 fn main() {
-  control = Register<Control> { address: [0x20] }
-  frames = build([control.write_values(2, [("gain", Env.args().size), ("enable", 1)])])
+  switch = Register<Switch> { address: [0x20] }
+  frames = build([switch.write_values(2, [("gain", Env.args().size), ("enable", 1)])])
   Console.print("{frames.size}")
 }
 END

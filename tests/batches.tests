@@ -98,12 +98,12 @@ test "a name has to match exactly" {
     == [:missing_field("gain"), :unknown_field(name)]
 }
 
-data Filter { low_pass_cutoff_for_channel_1: u8, low_pass_cutoff_for_channel_2: u8 }
+data LongNames { low_pass_cutoff_for_channel_1: u8, low_pass_cutoff_for_channel_2: u8 }
 
 test "long names that differ only at the end are told apart" {
-  filter = Register<Filter> { address: [] }
+  long_names = Register<LongNames> { address: [] }
   named = [("low_pass_cutoff_for_channel_2", i128(2)), ("low_pass_cutoff_for_channel_1", 1)]
-  expect build([filter.write_values(write, named)]) == [[write, 1, 2]]
+  expect build([long_names.write_values(write, named)]) == [[write, 1, 2]]
 }
 
 test "each of a repeated field's numbers is checked" {

@@ -6,6 +6,9 @@ pub const write: u8 = 0x02
 
 pub type Mode = Int where 0 <= it <= 7
 pub type Gain = Int where 0 <= it <= 31
+pub type Bias = Int where -8 <= it <= 7
+pub type Octet = Int where 0 <= it <= 255
+
 pub data Control { mode: Mode, gain: Gain, enable: Bool }
 
 pub const control = Register<Control> { address: [0x20] }

@@ -50,13 +50,13 @@ test "a broken rule still comes before a name that's left over" {
 }
 
 type Serial = u64 where it <= 0xffff_ffff_ffff_ffff
-type Step = i8 where -128 <= it <= 127
+type Nudge = i8 where -128 <= it <= 127
 
 // These two have the same bits, so a frame of the first can break the rules of the second.
-data Loose { wide: Wide, flag: Bool, serial: Serial, channel: Channel, step: Step }
+data Loose { wide: Wide, flag: Bool, serial: Serial, channel: Channel, nudge: Nudge }
 
-data Strict { wide: Wide, flag: Bool, serial: Serial, channel: Channel, step: Step }
-  where flag or step < 0, wide < serial, step != 0
+data Strict { wide: Wide, flag: Bool, serial: Serial, channel: Channel, nudge: Nudge }
+  where flag or nudge < 0, wide < serial, nudge != 0
 
 test "any refusal has a rule that's broken, and each value as it came" (given: Loose, turn: u8) {
   named: List<(Str, i128)> = [
@@ -64,7 +64,7 @@ test "any refusal has a rule that's broken, and each value as it came" (given: L
     ("flag", if given.flag { 1 } else { 0 }),
     ("serial", given.serial),
     ("channel", u8(given.channel)),
-    ("step", given.step),
+    ("nudge", given.nudge),
   ]
 
   strict = Register<Strict> { address: [0x50] }
@@ -73,9 +73,9 @@ test "any refusal has a rule that's broken, and each value as it came" (given: L
   in_reply = reply_complaint(strict, Register<Loose> { address: [0x50] }.frame(write, given))
 
   rules = [
-    ("flag or step < 0", given.flag or given.step < 0),
+    ("flag or nudge < 0", given.flag or given.nudge < 0),
     ("wide < serial", given.wide < given.serial),
-    ("step != 0", given.step != 0),
+    ("nudge != 0", given.nudge != 0),
   ]
 
   (rule, _) = rules.first_where(((_, holds)) => not holds) else {

@@ -8,15 +8,15 @@ data Filter { reserved: Int = 0, cutoff: Gain, bypass: Bool = true, bias: Int = 
 data Alarm { low: Int, high: Int = 100 } where 0 <= low <= 255, 0 <= high <= 255, low <= high
 
 // Its default is out of range.
-data Pump { speed: Mode, rate: Int = 0 } where 1 <= rate <= 1000
+data Fan { speed: Mode, rate: Int = 0 } where 1 <= rate <= 1000
 
-type Level = Int where 0 <= it <= 3
+type Fader = Int where 0 <= it <= 3
 type Tap = Int where 0 <= it <= 7, it != 3
-data Mixer { a: Level, b: Level, c: Level, d: Level, tap: Tap = 1 } where a <= b
+data Mixer { a: Fader, b: Fader, c: Fader, d: Fader, tap: Tap = 1 } where a <= b
 
 const filter = Register<Filter> { address: [0x40] }
 const alarm = Register<Alarm> { address: [0x41] }
-const pump = Register<Pump> { address: [0x42] }
+const fan = Register<Fan> { address: [0x42] }
 const mixer = Register<Mixer> { address: [0x43] }
 
 test "a field that's left out gets its default, as it does in a record" {
@@ -49,33 +49,33 @@ test "a default is listed beside a broken rule" {
 }
 
 test "a default that's out of range is only a problem when it's used" {
-  expect complaint([pump.write_values(write, [("speed", 5)])])
-    == "write 0 (Pump): rate = 0 is outside 1..=1000"
+  expect complaint([fan.write_values(write, [("speed", 5)])])
+    == "write 0 (Fan): rate = 0 is outside 1..=1000"
 
   frame: List<u8> = [0x02, 0x42, 0xaf, 0xa0]
-  expect build([pump.write_values(write, [("speed", 5), ("rate", 500)])]) == [frame]
-  expect pump.unpack(frame) == Pump { speed: 5, rate: 500 }
-  expect pump.read_request(0x03) == [0x03, 0x42, 0, 0]
+  expect build([fan.write_values(write, [("speed", 5), ("rate", 500)])]) == [frame]
+  expect fan.unpack(frame) == Fan { speed: 5, rate: 500 }
+  expect fan.read_request(0x03) == [0x03, 0x42, 0, 0]
 }
 
 // One field's name begins with another's, and both defaults are bad.
-data Pair { gain: Int = 8, mode: Int, gain2: Int = 3 }
+data Gains { gain: Int = 8, mode: Int, gain2: Int = 3 }
   where 0 <= gain <= 7, 0 <= mode <= 7, 0 <= gain2 <= 7, gain2 != 3
 
 test "defaults are checked among the numbers that are given, in the same order" {
-  pair = Register<Pair> { address: [] }
-  expect problems_of([pair.write_values(write, [("gian", 1), ("gain2", 9), ("mode", 8)])]) == [
+  gains = Register<Gains> { address: [] }
+  expect problems_of([gains.write_values(write, [("gian", 1), ("gain2", 9), ("mode", 8)])]) == [
     :out_of_range("gain", 8, 0, 7),
     :out_of_range("mode", 8, 0, 7),
     :out_of_range("gain2", 9, 0, 7),
     :unknown_field("gian"),
   ]
-  expect problems_of([pair.write_values(write, [("mode", 2), ("gain", 1)])])
+  expect problems_of([gains.write_values(write, [("mode", 2), ("gain", 1)])])
     == [:broken_rule("gain2 != 3", [("gain", 1), ("mode", 2), ("gain2", 3)])]
 }
 
 // Its fields are private, and each has a default of another kind.
-type Preset {
+type Factory {
   flag: Bool = false,
   channel: Channel = Channel(2),
   serial: u64 = u64.max_value(),
@@ -83,11 +83,11 @@ type Preset {
   wide: Wide = -(1 << 70),
 }
 
-Preset is register_frames.Record { may read, build }
+Factory is register_frames.Record { may read, build }
 
 test "every kind of field can have a default" {
-  preset = Register<Preset> { address: [] }
-  expect build([preset.write_values(write, [])]) == [preset.frame(write, Preset {})]
+  factory = Register<Factory> { address: [] }
+  expect build([factory.write_values(write, [])]) == [factory.frame(write, Factory {})]
 }
 
 test "a later change keeps a default" {
@@ -122,13 +122,13 @@ test "a change keeps its reply's numbers, and not the defaults" {
 test "a change with nothing to keep its fields from doesn't use their defaults" {
   expect problems_of([filter.change(write, [("cutoff", 17)])])
     == [:missing_field("reserved"), :missing_field("bypass"), :missing_field("bias")]
-  expect problems_of([pump.change(write, [("speed", 5)])]) == [:missing_field("rate")]
+  expect problems_of([fan.change(write, [("speed", 5)])]) == [:missing_field("rate")]
 }
 
 test "a change that's only checked for its own numbers isn't blamed for a default" {
-  expect problems_of([pump.change(write, [("speed", 5)], [0])]) == [:wrong_reply_size(4, 1)]
-  expect complaint([pump.write_values(write, [("speed", 5)]), pump.change(write, [("speed", 6)])])
-    == "write 0 (Pump): rate = 0 is outside 1..=1000"
+  expect problems_of([fan.change(write, [("speed", 5)], [0])]) == [:wrong_reply_size(4, 1)]
+  expect complaint([fan.write_values(write, [("speed", 5)]), fan.change(write, [("speed", 6)])])
+    == "write 0 (Fan): rate = 0 is outside 1..=1000"
 }
 
 test "a write that leaves out defaults makes its register known again" {

@@ -27,7 +27,7 @@ data Dividers {
 } where a + t < 10
 
 const dividers = Register<Dividers> { address: [] }
-const names: List<Text> = "a b c d e f g h i j k l m n o p q r s t".words().map(name => copy name)
+const letters: List<Text> = "a b c d e f g h i j k l m n o p q r s t".words().map(name => copy name)
 
 // The frame that has this value in one field, and zeros in the rest.
 fn frame_with(place: Int, value: Int) -> List<u8> {
@@ -35,11 +35,11 @@ fn frame_with(place: Int, value: Int) -> List<u8> {
 }
 
 fn named_with(place: Int, value: Int) -> List<(Str, i128)> {
-  List.filled_by(names.size, i => (names[i][..], if i == place { i128(value) } else { 0 }))
+  List.filled_by(letters.size, i => (letters[i][..], if i == place { i128(value) } else { 0 }))
 }
 
 test "every field of a long record is sent and read back" {
-  for place in 0..names.size {
+  for place in 0..letters.size {
     frame = frame_with(place, 5)
     expect build([dividers.write_values(write, named_with(place, 5))]) == [frame]
     expect dividers.frame(write, dividers.unpack(frame)) == frame
@@ -47,7 +47,7 @@ test "every field of a long record is sent and read back" {
 }
 
 test "every field of a long record is checked, in a batch and in a reply" {
-  for place, name in names {
+  for place, name in letters {
     cases: List<(Int, Problem)> = [(3, :forbidden(name, 3)), (6, :out_of_range(name, 6, 0, 5))]
     for (value, problem) in cases {
       expected = BadBatch { problems: [WriteProblem { index: 0, register: "Dividers", problem }] }
@@ -70,8 +70,8 @@ test "a long record keeps its own rule" {
 }
 
 test "when every field is out of range, the error's text names them all" {
-  offenses = names.map(name => "{name} = 7 is outside 0..=5")
-  expect build([dividers.write_values(write, names.map(name => (name[..], i128(7))))]) fails bad
+  offenses = letters.map(name => "{name} = 7 is outside 0..=5")
+  expect build([dividers.write_values(write, letters.map(name => (name[..], i128(7))))]) fails bad
     and "{bad}" == offenses.map(offense => "write 0 (Dividers): {offense}").join("; ")
   expect dividers.unpack([0xff; 9]) fails bad_reply
     and "{bad_reply}" == "in the reply, {offenses.join("; ")}"

@@ -3,12 +3,13 @@
 import register_frames { Problem, Register, build }
 import ./board { write }
 
-data Taps { a: u8, b: u8, c: u8, d: u8, e: u8, f: u8 }
+data Straps { a: u8, b: u8, c: u8, d: u8, e: u8, f: u8 }
   where a <= 7, b <= 7, c <= 7, d <= 7, e <= 7, f <= 1
 
 test "a record's later range rules count toward its widths" {
-  taps = Register<Taps> { address: [0x40] }
-  expect taps.frame(write, Taps { a: 1, b: 2, c: 3, d: 4, e: 5, f: 1 }) == [0x02, 0x40, 0x29, 0xcb]
+  straps = Register<Straps> { address: [0x40] }
+  expect straps.frame(write, Straps { a: 1, b: 2, c: 3, d: 4, e: 5, f: 1 })
+    == [0x02, 0x40, 0x29, 0xcb]
 }
 
 // Without any one of these rules, a field would take a whole byte.
@@ -69,17 +70,17 @@ test "each of a record's 24 range rules counts toward a width" {
 }
 
 // `it >= 0` adds nothing to a u8. It's there so that the rule that gives the width comes third.
-type Mode = u8 where it >= 0, it >= 1, it <= 7
+type Speed = u8 where it >= 0, it >= 1, it <= 7
 
-data Control { mode: Mode, enable: Bool }
+data Motor { speed: Speed, enable: Bool }
 
 test "a type's later range rules count toward its width" {
-  control = Register<Control> { address: [0x20] }
-  expect control.frame(write, Control { mode: 5, enable: true }) == [0x02, 0x20, 0xb0]
+  motor = Register<Motor> { address: [0x20] }
+  expect motor.frame(write, Motor { speed: 5, enable: true }) == [0x02, 0x20, 0xb0]
 }
 
 // Each of these high limits takes a value off the range, and only the first rule has a low limit.
-type Narrowed = Int
+type Trimmed = Int
   where it >= 0,
     it <= 63,
     it <= 62,
@@ -106,9 +107,9 @@ type Narrowed = Int
     it <= 41
 
 test "a type's range comes from all of its 24 range rules" {
-  narrowed = Register<(Narrowed, Bool)> { address: [] }
-  expect narrowed.frame(write, (5, true)) == [write, 0b000101_1_0]
-  expect narrowed.unpack([0, 0b101010_0_0]) fails :bad_values(found)
+  trimmed = Register<(Trimmed, Bool)> { address: [] }
+  expect trimmed.frame(write, (5, true)) == [write, 0b000101_1_0]
+  expect trimmed.unpack([0, 0b101010_0_0]) fails :bad_values(found)
     and found == [:out_of_range("0", 42, 0, 41)]
 }
 

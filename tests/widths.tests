@@ -1,7 +1,7 @@
 // Registers whose rules allow fewer values than a field's bits can hold, and don't move any field.
 
 import register_frames { Register, build }
-import ./board { Gain, Mode, write }
+import ./board { Bias, Gain, Mode, Octet, write }
 import ./refusals { complaint, problems_of }
 
 data Quiet { reserved: Int = 0, cutoff: Int }
@@ -40,23 +40,19 @@ test "a pattern on a field's type names each offender, and one on the record lis
     == [:broken_rule("level is 0..=10", [("level", 11), ("gain", 21)])]
 }
 
-type Bias = Int where -8 <= it <= 7
-
-data Control { mode: Mode, gain: Gain, enable: Bool } where gain <= 20
-data Offset { bias: Bias, enable: Bool } where bias >= -5
+data LimitedControl { mode: Mode, gain: Gain, enable: Bool } where gain <= 20
+data LimitedOffset { bias: Bias, enable: Bool } where bias >= -5
 
 test "a tighter range of the same width is the field's range" {
-  control = Register<Control> { address: [0x20] }
-  expect control.frame(write, Control { mode: 5, gain: 9, enable: true })
+  limited = Register<LimitedControl> { address: [0x20] }
+  expect limited.frame(write, LimitedControl { mode: 5, gain: 9, enable: true })
     == [0x02, 0x20, 0xa9, 0x80]
-  expect build([control.write_values(write, [("mode", 5), ("gain", 21), ("enable", 1)])]) fails bad
-    and "{bad}" == "write 0 (Control): gain = 21 is outside 0..=20"
+  expect build([limited.write_values(write, [("mode", 5), ("gain", 21), ("enable", 1)])]) fails bad
+    and "{bad}" == "write 0 (LimitedControl): gain = 21 is outside 0..=20"
 
-  offset = Register<Offset> { address: [0x20] }
-  expect offset.frame(write, Offset { bias: -5, enable: true }) == [0x02, 0x20, 0xb8]
+  offset = Register<LimitedOffset> { address: [0x20] }
+  expect offset.frame(write, LimitedOffset { bias: -5, enable: true }) == [0x02, 0x20, 0xb8]
 }
-
-type Octet = Int where 0 <= it <= 255
 
 data Joined { a: Octet, b: Octet } where a <= 7 and b <= 31
 data Bytewise { a: u8, b: u8 } where a <= 7, b <= 31
