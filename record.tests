@@ -1,4 +1,4 @@
-import ./tests/board { Bias, Mode, Octet, Wide }
+import ./tests/board { Bias, Gain, Mode, Octet, Wide }
 
 fn summary<R: Record>() -> Text {
   fields_of<R>.map(field => "{field.name} {field.low}..={field.high} in {field.width}").join(", ")
@@ -129,6 +129,32 @@ test "the error for two widths gives the pattern that allows the same values" {
   )
   expect refusal<Capped>().ends_with("as in `gain is 0..=10`.")
   expect refusal<(Bool, LowGain)>().ends_with("as in `it is 0..=10`.")
+}
+
+type TooSafe = Gain where it <= 10
+type TooSafeLive = TooSafe where it >= 1
+
+data DeepAmp { gain: TooSafeLive, enable: Bool }
+
+test "a type keeps the loosest limits of the types beneath it" {
+  expect reason<DeepAmp>()
+    == "DeepAmp.gain has no bit width, since its ranges give both 4 and 5 bits"
+}
+
+data GainFirst { gain: Gain, level: Int } where gain <= 10
+data LevelFirst { level: Int, gain: Gain } where gain <= 10
+
+test "a type's error is that of its first field that's refused" {
+  expect reason<GainFirst>()
+    == "GainFirst.gain has no bit width, since its ranges give both 4 and 5 bits"
+  expect reason<LevelFirst>() == "LevelFirst.level has no bit width"
+}
+
+data TwoLows { bias: i8, enable: Bool } where bias >= 0, bias >= -8
+
+test "two low limits can give two widths, though the type supplies the high one" {
+  expect reason<TwoLows>()
+    == "TwoLows.bias has no bit width, since its ranges give both 7 and 8 bits"
 }
 
 // Each of these has two widths too.

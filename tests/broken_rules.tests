@@ -49,6 +49,23 @@ test "a broken rule still comes before a name that's left over" {
     ].join("; ")
 }
 
+data Packet { a: u8, b: u8, sum: u8 }
+  where a <= 255, b <= 255, sum <= 255, (Int(a) + Int(b)) & 0xff == sum
+
+data ByteSum { a: u8, b: u8, sum: u8 } where a <= 255, b <= 255, sum <= 255, (a + b) & 0xff == sum
+
+test "a checksum's rule counts as broken if its sum overflows, so it has to add Ints" {
+  packet = Register<Packet> { address: [0x20] }
+  expect build([packet.write_values(write, [("a", 200), ("b", 100), ("sum", 44)])])
+    == [[0x02, 0x20, 0xc8, 0x64, 0x2c]]
+
+  byte_sum = Register<ByteSum> { address: [0x20] }
+  expect build([byte_sum.write_values(write, [("a", 20), ("b", 10), ("sum", 30)])])
+    == [[0x02, 0x20, 0x14, 0x0a, 0x1e]]
+  expect complaint([byte_sum.write_values(write, [("a", 200), ("b", 100), ("sum", 44)])])
+    == "write 0 (ByteSum): the fields break the rule `(a + b) & 0xff == sum` (a = 200, b = 100, sum = 44)"
+}
+
 type Serial = u64 where it <= 0xffff_ffff_ffff_ffff
 type Nudge = i8 where -128 <= it <= 127
 

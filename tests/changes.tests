@@ -66,6 +66,18 @@ test "a reply of the wrong length is a problem though nothing is kept, and no ru
     == [:wrong_reply_size(4, size)]
 }
 
+test "a reply of no bytes isn't the same as no reply" {
+  first = control.write(write, Control { mode: 5, gain: 17, enable: true })
+  expect build([first, control.change(write, [("gain", 9)])])
+    == [[0x02, 0x20, 0xb1, 0x80], [0x02, 0x20, 0xa9, 0x80]]
+  expect complaint([first, control.change(write, [("gain", 9)], List<u8>())])
+    == "write 1 (Control): the reply has 0 bytes, not 4"
+}
+
+test "a change trusts any reply of the right length" {
+  expect build([control.change(write, [("gain", 9)], [0xff; 4])]) == [[0x02, 0x20, 0xe9, 0x80]]
+}
+
 test "a change keeps what the latest write to its register leaves" {
   frames = build([
     control.change(write, [("gain", 9)], reply_a),

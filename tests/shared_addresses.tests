@@ -58,6 +58,49 @@ test "another record type is named even if that write has a problem" {
     == "write 0 (Word): number has no value; write 1 (Pair): write 0 may be to the same register, but has another record type"
 }
 
+test "a change to a register with no fields keeps none, but its reply's length is checked" {
+  empty = Register<()> { address: [0x20] }
+  frames = build([
+    word.write(write, Word { number: 0x0304 }),
+    empty.change(write, []),
+    empty.change(write, [], [0xff, 0xff]),
+  ])
+
+  expect frames == [[0x02, 0x20, 0x03, 0x04], [0x02, 0x20], [0x02, 0x20]]
+  expect complaint([empty.change(write, [], List<u8>())])
+    == "write 0 (tuple): the reply has 0 bytes, not 2"
+}
+
+test "a change is refused for the latest write that has its record type or its command" {
+  written =
+    [pair.write(write, Pair { a: 1, b: 2 }), word.write(write, Word { number: 0x0304 })].list()
+
+  expect complaint(written + [pair.change(0x82, [("b", 9)])])
+    == "write 2 (Pair): write 0 may be to the same register, but has another command"
+  expect complaint(written + [pair.change(write, [("b", 9)]), word.change(write, [])])
+    == [
+      "write 2 (Pair): write 1 may be to the same register, but has another record type",
+      "write 3 (Word): write 2 may be to the same register, but has another record type",
+    ].join("; ")
+}
+
+test "another record type is only named for a change that keeps a field" {
+  first = word.write(write, Word { number: 0x0304 })
+  expect complaint([
+    first,
+    pair.change(write, [("a", 5), ("b", 9)], [0xff, 0xff, 0x01]),
+    pair.change(write, [("a", 6)]),
+  ]) == "write 1 (Pair): the reply has 3 bytes, not 4"
+
+  // This gives more numbers than Pair has fields, but none for b.
+  expect complaint([first, pair.change(write, [("a", 5), ("a", 5), ("c", 1)])])
+    == [
+      "write 1 (Pair): a has more than one value",
+      "write 1 (Pair): there's no field named c",
+      "write 1 (Pair): write 0 may be to the same register, but has another record type",
+    ].join("; ")
+}
+
 // This is meant to have the same name as the board's Window.
 data Window { divider: Divider, low: Mode, high: Mode } where low <= high
 

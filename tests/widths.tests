@@ -54,6 +54,27 @@ test "a tighter range of the same width is the field's range" {
   expect offset.frame(write, LimitedOffset { bias: -5, enable: true }) == [0x02, 0x20, 0xb8]
 }
 
+type Safe = Gain where it <= 20
+type Live = Safe where it >= 1
+
+data Amp { gain: Live, enable: Bool }
+
+test "a field's range comes from its type and each type beneath that" {
+  amp = Register<Amp> { address: [0x20] }
+  expect build([amp.write_values(write, [("gain", 9), ("enable", 1)])]) == [[0x02, 0x20, 0x4c]]
+  expect complaint([amp.write_values(write, [("gain", 0), ("enable", 1)])])
+    == "write 0 (Amp): gain = 0 is outside 1..=20"
+}
+
+data Offset { bias: i8, enable: Bool } where bias >= 0
+
+test "an i8 that can't be negative has no sign bit" {
+  offset = Register<Offset> { address: [0x20] }
+  expect build([offset.write_values(write, [("bias", 5), ("enable", 1)])]) == [[0x02, 0x20, 0x0b]]
+  expect complaint([offset.write_values(write, [("bias", -1), ("enable", 1)])])
+    == "write 0 (Offset): bias = -1 is outside 0..=127"
+}
+
 data Joined { a: Octet, b: Octet } where a <= 7 and b <= 31
 data Bytewise { a: u8, b: u8 } where a <= 7, b <= 31
 
