@@ -3,10 +3,10 @@
 import type_parts { Rule }
 import ./field { Field, width_grows, width_of }
 import ./framing
+import ./limits { Limits, NoWidth }
 import ./packing { bit_at, number_at }
 import ./record { fields_of }
 import ./register_frames { BadBatch, BadReply, Problem, Register, WriteProblem, build }
-import ./scalar { Limits, NoWidth }
 
 // For any fields, and any values in their ranges, unpacking undoes packing.
 pub fn pack_then_unpack(fields: [Field], values: [i128]) -> List<i128> {

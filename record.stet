@@ -2,8 +2,9 @@
 
 import type_parts { Refused }
 import ./field { Field }
+import ./limits { NoWidth }
 import ./problem { Problem }
-import ./scalar { NoWidth, Scalar }
+import ./scalar { Scalar }
 
 // A record whose fields can be packed into a frame.
 pub trait Record: Owned reads, builds {

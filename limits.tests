@@ -1,5 +1,6 @@
 import random
 import type_parts { Range }
+import ./scalar { Scalar }
 
 // The rule `low <= it <= high`, as the compiler reports it.
 fn range_of<T: Scalar>(low: i128, high: i128) -> (i128, i128) fails NoWidth {
