@@ -3,15 +3,14 @@
 import type_parts { End, Rule }
 import ./field { Width, is_width_of, width_of }
 
+// What a field's rules state for one end of its range. With a single rule, these are the same.
+pub data Limit { tightest: i128, loosest: i128 }
+
 // What's known of a field's range.
 pub type Limits {
-  // These are the tightest limits that its rules state.
-  low: i128? = none,
-  high: i128? = none,
-
-  // These are the loosest.
-  pub readonly lowest: i128? = none,
-  pub readonly highest: i128? = none,
+  // Each is none until a rule states that end.
+  pub readonly low: Limit? = none,
+  pub readonly high: Limit? = none,
 
   // This is the range of a type such as u8, whose name gives a width.
   sized: (i128, i128)? = none,
@@ -22,10 +21,9 @@ pub type Limits {
   // This is the source of a rule that isn't a plain range.
   other_rule: Text? = none,
 }
-  where (low is none) == (lowest is none),
-    (high is none) == (highest is none),
-    (lowest else 0) <= (low else 0),
-    (high else 0) <= (highest else 0)
+  // The loosest limits enclose the tightest, so they make a range whenever those do.
+  where if low is some(limit) { limit.loosest <= limit.tightest },
+    if high is some(limit) { limit.tightest <= limit.loosest }
 
 // These are the limits of a type by itself, before any rules are added.
 pub fn Limits.any_number() -> Limits { Limits {} }
@@ -40,19 +38,21 @@ pub fn Limits.signed(max_value: i32) -> Limits {
 }
 
 // A Bool counts as having stated both ends, so it has its one bit under any other rule.
-pub fn Limits.flag() -> Limits { Limits { low: 0, high: 1, lowest: 0, highest: 1 } }
+pub fn Limits.flag() -> Limits {
+  Limits { low: Limit { tightest: 0, loosest: 0 }, high: Limit { tightest: 1, loosest: 1 } }
+}
 
 pub spec fn Limits.states_both_ends(self) -> Bool { @low is not none and @high is not none }
 
 // Whether a number is within the limits that are stated.
 spec fn is_within(limits: Limits, number: Int) -> Bool {
-  (limits.low else number) <= number <= (limits.high else number)
+  (limits.low?.tightest else number) <= number <= (limits.high?.tightest else number)
 }
 
 // Whether the field's type can hold a number, as far as its size and sign say.
 spec fn is_held(limits: Limits, number: Int) -> Bool {
   if limits.is_unsigned and number < 0 { return false }
-  if limits.sized is some((least, most)) { least <= number <= most } else { true }
+  if limits.sized is some((low, high)) { low <= number <= high } else { true }
 }
 
 spec fn is_possible(limits: Limits, number: Int) -> Bool {
@@ -102,15 +102,15 @@ pub fn Limits.with_rules(take self, rules: [Rule], field: Str) -> Limits {
 
   // The loosest limits are passed by just the numbers that pass every rule's end on that side.
   claim every number: i128 {
-    (number < (result.lowest else number + 1))
-      == (number < (old @lowest else number + 1) and every rule in rules {
+    (number < (result.low?.loosest else number + 1))
+      == (number < ((old @low)?.loosest else number + 1) and every rule in rules {
         if low_end(rule, field) is some(end) { is_below(number, end) }
       })
   }
 
   claim every number: i128 {
-    (number > (result.highest else number - 1))
-      == (number > (old @highest else number - 1) and every rule in rules {
+    (number > (result.high?.loosest else number - 1))
+      == (number > ((old @high)?.loosest else number - 1) and every rule in rules {
         if high_end(rule, field) is some(end) { is_above(number, end) }
       })
   }
@@ -132,20 +132,21 @@ pub fn Limits.with_rules(take self, rules: [Rule], field: Str) -> Limits {
     }
 
     if range.part != field { continue }
-    if range.low is some(end) {
-      low = last_inside(end, 1)
-      lowest = min(limits.lowest else low, low)
-      limits = Limits { ..limits, low: max(limits.low else low, low), lowest }
-    }
-
-    if range.high is some(end) {
-      high = last_inside(end, -1)
-      highest = max(limits.highest else high, high)
-      limits = Limits { ..limits, high: min(limits.high else high, high), highest }
-    }
+    if range.low is some(end) { limits.add_low(last_inside(end, 1)) }
+    if range.high is some(end) { limits.add_high(last_inside(end, -1)) }
   }
 
   limits
+}
+
+fn Limits.add_low(edit self, number: i128) {
+  before = @low else Limit { tightest: number, loosest: number }
+  @low = Limit { tightest: max(before.tightest, number), loosest: min(before.loosest, number) }
+}
+
+fn Limits.add_high(edit self, number: i128) {
+  before = @high else Limit { tightest: number, loosest: number }
+  @high = Limit { tightest: min(before.tightest, number), loosest: max(before.loosest, number) }
 }
 
 fn last_inside(end: End, inward: i128) -> i128 {
@@ -169,7 +170,8 @@ pub type NoWidth =
   // What its rules all allow takes fewer bits than the loosest limits that they state.
   | two_widths(low: i128, high: i128, width: Width, looser_width: Width)
 
-// Returns the lowest and the highest value.
+// Returns the low and high ends of the field's range. Each is the tightest limit that its rules
+// state, or else its type's.
 pub fn Limits.range(self) -> (i128, i128) fails NoWidth {
   // A width is never guessed: either both limits are stated, or the type is sized and has no rule
   // that might hide a narrower range.
@@ -178,7 +180,8 @@ pub fn Limits.range(self) -> (i128, i128) fails NoWidth {
 
   claim is_known == not (fails :unbounded or fails :hidden_by(_))
   claim if fails :beyond_type {
-    @low is some(low) and not is_held(self, low) or @high is some(high) and not is_held(self, high)
+    (@low is some(low) and not is_held(self, low.tightest))
+      or (@high is some(high) and not is_held(self, high.tightest))
   }
 
   claim if fails :empty {
@@ -190,19 +193,25 @@ pub fn Limits.range(self) -> (i128, i128) fails NoWidth {
   // A field is refused for two widths just if it's otherwise fine, and its loosest limits take more
   // bits than its range does.
   claim if succeeds {
-    is_width_of(width_of(result.0, result.1), @lowest else result.0, @highest else result.1)
+    is_width_of(
+      width_of(result.0, result.1),
+      @low?.loosest else result.0,
+      @high?.loosest else result.1,
+    )
   }
 
   claim if fails :two_widths(low, high, width, looser_width) {
     is_range_of(self, low, high)
-      and (low, high) == (@low else low, @high else high)
+      and (low, high) == (@low?.tightest else low, @high?.tightest else high)
       and is_width_of(width, low, high)
-      and is_width_of(looser_width, @lowest else low, @highest else high)
+      and is_width_of(looser_width, @low?.loosest else low, @high?.loosest else high)
       and width < looser_width
   }
 
   // The chip gets the bits that the rules declare, whatever type holds the value.
-  claim if succeeds { result == (@low else result.0, @high else result.1) }
+  claim if succeeds {
+    result == (@low?.tightest else result.0, @high?.tightest else result.1)
+  }
 
   // A rule such as `a <= 7 and b <= 31` can't be read. To fall back on the 8 bits of a u8 would
   // put every later field in the wrong place, with no warning.
@@ -210,17 +219,22 @@ pub fn Limits.range(self) -> (i128, i128) fails NoWidth {
   if not is_stated and @other_rule is some(rule) { fail :hidden_by(rule) }
   if not is_stated and @sized is none { fail :unbounded }
 
-  (bottom, most) = @sized else (i128.min_value(), i128.max_value())
-  least = if @is_unsigned { max(bottom, 0) } else { bottom }
-  (low, high) = (@low else least, @high else most)
+  (type_low, type_high) = @type_range()
+  (low, high) = (@low?.tightest else type_low, @high?.tightest else type_high)
   if low > high { fail :empty }
 
   // To cut the range down to its type would change the width, and so move every later field.
-  if low < least or high > most { fail :beyond_type }
+  if low < type_low or high > type_high { fail :beyond_type }
 
   // So would a second range that's tighter, and nothing says which of the two is the chip's.
   width = width_of(low, high)
-  looser_width = width_of(@lowest else low, @highest else high)
+  looser_width = width_of(@low?.loosest else low, @high?.loosest else high)
   if looser_width > width { fail :two_widths(low, high, width, looser_width) }
   (low, high)
+}
+
+// What the field's type can hold, as far as its size and sign say.
+fn Limits.type_range(self) -> (i128, i128) {
+  (low, high) = @sized else (i128.min_value(), i128.max_value())
+  (if @is_unsigned { max(low, 0) } else { low }, high)
 }

@@ -47,7 +47,7 @@ pub fn add_rules(limits: Limits, rules: [Rule], name: Str) -> (Field, Field) fai
     width_of(before.0, before.1) == width_of(after.0, after.1)
   } by {
     width_grows(after, before)
-    width_grows(before, (narrowed.lowest else 0, narrowed.highest else 0))
+    width_grows(before, (narrowed.low?.loosest else after.0, narrowed.high?.loosest else after.1))
   }
 
   (Field.new(name, before.0, before.1), Field.new(name, after.0, after.1))
