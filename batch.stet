@@ -8,10 +8,10 @@ import ./framing { is_frame_of, number_in }
 import ./numbers { Numbers, Outcome, is_in_range, is_outcome_of, is_sound }
 import ./problem { Problem, is_offense }
 
-// A write to a register of any type, whose values may be out of range. `register` is that type's
-// name, for errors, and `record_type` is its full name, which no other type shares.
+// A write to a register of any type, whose values may be out of range. `type_name` is what errors
+// call that type, and `record_type` is its full name, which no other type shares.
 pub type Write {
-  internal register: Text,
+  internal type_name: Text,
   internal record_type: Text,
   internal command: u8,
   internal address: List<u8>,
@@ -66,7 +66,7 @@ spec fn is_named_if_outside(
 ) -> Bool {
   field.low <= value <= field.high or problems.has(WriteProblem {
     index,
-    register: write.register,
+    register: write.type_name,
     problem: :out_of_range(field.name, value, field.low, field.high),
   })
 }
@@ -75,14 +75,14 @@ spec fn is_named_if_outside(
 pub spec fn names_flaws(problems: [WriteProblem], index: Int, write: Write) -> Bool {
   :whole(numbers) = write.contents else return true
   every problem in numbers.flaws {
-    problems.has(WriteProblem { index, register: write.register, problem })
+    problems.has(WriteProblem { index, register: write.type_name, problem })
   }
 }
 
 // Whether the batch has the write that's named, and if that's a whole one, really has this problem.
 pub spec fn is_real(named: WriteProblem, writes: [Write]) -> Bool {
   write = writes.get(named.index) else return false
-  named.register == write.register
+  named.register == write.type_name
     and if write.contents is :whole(numbers) {
       numbers.flaws.has(named.problem) or is_offense(named.problem, numbers.fields, numbers.values)
     }
@@ -148,7 +148,7 @@ pub fn build(writes: [Write]) -> List<List<u8>> fails BadBatch {
     not bad.problems.is_empty() and every each in bad.problems { is_real(each, writes) }
   }
 
-  // No flaw is named twice.
+  // A batch of one whole write, with every value in range, has just as many problems as flaws.
   claim if fails bad and writes.size == 1 and writes[0].contents is :whole(numbers) {
     bad.problems.size == numbers.flaws.size
       or any i in 0..numbers.fields.size { not is_in_range(numbers, i) }
@@ -222,18 +222,30 @@ spec fn is_settled(outcomes: [Outcome], writes: [Write], index: Int) -> Bool {
     :change(change) => match outcomes[index] {
       :sends(values) => change.is_met_by(values)
         and change.agrees_with_reply(writes[index].address, values)
-        and every at in 0..index {
-          if is_previous(at, writes, index) {
-            is_same_register(writes[at], writes[index])
-                and outcomes[at] is :sends(left)
-                and change.is_kept_from(left, values)
-              or change.is_kept_from([], values)
-          }
-        }
-        and if change.reply is none and is_previous(none, writes, index) {
-          change.is_kept_from([], values)
-        }
+        and (change.is_kept_from([], values) or has_source(outcomes, writes, index, change, values))
       :refused(problems) => change.has_offenders_in(problems)
+    }
+  }
+}
+
+// Whether the change at this index has somewhere to keep fields from. That's the previous write,
+// which has to be to the same register and to have sent the numbers that are kept. With no such
+// write, it's the reply.
+spec fn has_source(
+  outcomes: [Outcome],
+  writes: [Write],
+  index: Int,
+  change: Change,
+  values: [i128],
+) -> Bool {
+  require 0 <= index < outcomes.size <= writes.size
+
+  if is_previous(none, writes, index) { return change.reply is not none }
+  every at in 0..index {
+    if is_previous(at, writes, index) {
+      is_same_register(writes[at], writes[index])
+        and outcomes[at] is :sends(left)
+        and change.is_kept_from(left, values)
     }
   }
 }
@@ -297,13 +309,13 @@ fn previous_writes(writes: [Write]) -> List<Int?> {
   previous
 }
 
-// What the previous write leaves for this change to keep.
-fn left_for(change: Write, previous: Int?, writes: [Write], outcomes: [Outcome]) -> Earlier {
+// What the previous write leaves for this one, which is a change, to keep.
+fn left_for(write: Write, previous: Int?, writes: [Write], outcomes: [Outcome]) -> Earlier {
   proved require if previous is some(at) { 0 <= at < outcomes.size <= writes.size }
 
   index = previous else return :unwritten
-  if writes[index].record_type != change.record_type { return :unknown(:other_record_type(index)) }
-  if writes[index].command != change.command { return :unknown(:other_command(index)) }
+  if writes[index].record_type != write.record_type { return :unknown(:other_record_type(index)) }
+  if writes[index].command != write.command { return :unknown(:other_command(index)) }
   match outcomes[index] {
     :sends(values) => :left(index, values)
     :refused(_) => :unknown(none)
@@ -316,7 +328,7 @@ fn problems_in(writes: [Write], outcomes: [Outcome]) -> List<WriteProblem> {
   claim every index, write in writes {
     if outcomes[index] is :refused(problems) {
       every problem in problems {
-        result.has(WriteProblem { index, register: write.register, problem })
+        result.has(WriteProblem { index, register: write.type_name, problem })
       }
     }
   }
@@ -324,7 +336,7 @@ fn problems_in(writes: [Write], outcomes: [Outcome]) -> List<WriteProblem> {
   claim if writes.size == 1 and outcomes[0] is :refused(problems) { result.size == problems.size }
   claim every each in result {
     0 <= each.index < writes.size
-      and each.register == writes[each.index].register
+      and each.register == writes[each.index].type_name
       and outcomes[each.index] is :refused(problems)
       and problems.has(each.problem)
   }
@@ -332,7 +344,11 @@ fn problems_in(writes: [Write], outcomes: [Outcome]) -> List<WriteProblem> {
   var found = List<WriteProblem>()
   for index, write in writes {
     :refused(problems) = outcomes[index] else continue
-    found.append(problems.map(problem => WriteProblem { index, register: write.register, problem }))
+    found.append(problems.map(problem => WriteProblem {
+      index,
+      register: write.type_name,
+      problem,
+    }))
   }
 
   found

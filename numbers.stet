@@ -15,8 +15,9 @@ pub data Numbers {
 
 pub fn Numbers.problems(self) -> List<Problem> { range_problems(@fields, @values) + @flaws }
 
-// What a write comes to: a value for each field of its frame, or else its problems. A change
-// that's refused may have none, if it keeps fields from a write that has.
+// What a write comes to: a value for each field of its frame, or else its problems. The list of
+// problems is only empty for a change that would keep fields from a refused write, since the batch
+// already reports what's wrong with that write.
 pub type Outcome = sends(List<i128>) | refused(List<Problem>)
 
 pub fn Numbers.outcome(self) -> Outcome {

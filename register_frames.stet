@@ -44,7 +44,7 @@ pub fn Register.frame(self, command: u8, contents: R) -> List<u8> {
 
 // Describes a write of this record, for `build`.
 pub fn Register.write(self, command: u8, contents: R) -> Write {
-  claim result.register == R.type_name()
+  claim result.type_name == R.type_name()
     and result.command == command
     and result.address == @address
   claim result.contents is :whole(sent)
@@ -64,7 +64,7 @@ pub fn Register.write(self, command: u8, contents: R) -> Write {
 // Bool's is 0 or 1. It's `build` that reports what's wrong with them.
 pub fn Register.write_values(self, command: u8, named: [(Str, i128)]) -> Write {
   claim never panics
-  claim result.register == R.type_name()
+  claim result.type_name == R.type_name()
     and result.command == command
     and result.address == @address
 
@@ -115,7 +115,7 @@ pub fn Register.change(self, command: u8, named: [(Str, i128)], reply: [u8]? = n
 
 fn Register.write_of(self, command: u8, take contents: Contents) -> Write {
   Write {
-    register: R.type_name(),
+    type_name: R.type_name(),
     record_type: R.full_name(),
     command,
     address: @address,
