@@ -2,7 +2,8 @@
 
 import ./field { Field }
 import ./framing { number_in }
-import ./numbers { Outcome, match_names }
+import ./names { match_names }
+import ./numbers { Outcome }
 import ./packing { bits_in }
 import ./problem { Problem }
 
@@ -136,19 +137,24 @@ fn Change.completed(self, source: [i128]) -> Outcome {
   claim if result is :sends(values) { @is_met_by(values) and @is_kept_from(source, values) }
   claim if result is :refused(problems) { @has_offenders_in(problems) and not problems.is_empty() }
 
-  var named = @own_numbers()
-  if source.size == @fields.size {
-    for i, field in @fields {
-      invariant every j in 0..i {
-        if @keeps(@fields[j].name) { named.has((@fields[j].name, source[j])) }
-      }
+  // A default could alter a field that the change doesn't name, so none is used.
+  var matched = match_names(@fields, @own_numbers())
+  prove every i, field in @fields {
+    if @keeps(field.name) { matched.by_field[i].numbers().is_empty() }
+  }
 
-      if @keeps(field.name) { named.push((field.name, source[i])) }
+  if source.size == @fields.size { matched.fill_in(i => source.get(i)) }
+  prove every i, field in @fields {
+    every (name, value) in @named {
+      name != field.name or matched.by_field[i].numbers().has(value)
     }
   }
 
-  // A default could alter a field that the change doesn't name, so none is used.
-  match_names(@fields, named, _ => none, (i, value) => @forbids(i, value), @broken_rule).outcome()
+  numbers = matched.check_record((i, value) => @forbids(i, value), @broken_rule)
+
+  // This is only needed in a program that has no changes, as test/without_changes.sh is.
+  prove if numbers.flaws.is_empty() { @broken_rule(numbers.values) is none }
+  numbers.outcome()
 }
 
 // Refuses the change for any problems in its own names and numbers, and then for these reasons.
@@ -158,8 +164,8 @@ fn Change.refused(self, reasons: [Problem]) -> Outcome {
     and @has_offenders_in(problems)
     and problems.size >= reasons.size
 
-  own = match_names(@fields, @own_numbers(), _ => none, (i, value) => @forbids(i, value), _ => none)
-  :refused(own.problems().filter(problem => problem is not :missing_field(_)) + reasons)
+  own = match_names(@fields, @own_numbers()).check_given((i, value) => @forbids(i, value))
+  :refused(own.problems() + reasons)
 }
 
 // The proofs go through this. An invariant that calls the stored function itself isn't proved in a

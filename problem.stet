@@ -87,3 +87,21 @@ pub fn range_problems(fields: [Field], values: [i128]) -> List<Problem> {
 
   problems
 }
+
+// Adds a problem for each forbidden value, in order. `is_forbidden` gets an index and its value.
+pub fn add_forbidden(
+  edit problems: List<Problem>,
+  fields: [Field],
+  values: [i128],
+  is_forbidden: fn(Int, i128) -> Bool,
+) {
+  require values.size == fields.size
+
+  claim problems.is_empty()
+    == ((old problems).is_empty() and every i, value in values { not is_forbidden(i, value) })
+  claim every problem in problems { (old problems).has(problem) or problem is :forbidden(_, _) }
+
+  for i, field in fields {
+    if is_forbidden(i, values[i]) { problems.push(:forbidden(field.name, values[i])) }
+  }
+}

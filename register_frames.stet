@@ -11,9 +11,10 @@ must only panic explicitly
 import ./batch { Contents }
 import ./change { Change }
 import ./framing { is_frame_of }
-import ./numbers { Numbers, is_defaulted, is_paired, is_sound, match_names }
+import ./names { is_defaulted, is_paired, match_names }
+import ./numbers { Numbers, is_sound }
 import ./packing { bits_in }
-import ./problem { range_problems }
+import ./problem { add_forbidden, range_problems }
 import ./record { broken_rule, fields_of, is_forbidden }
 
 // A record whose fields are Bools, or integers with ranges. A program that uses any other type as
@@ -92,8 +93,9 @@ pub fn Register.write_values(self, command: u8, named: [(Str, i128)]) -> Write {
     every i, value in sent.values { R.accepts(i, value) } and R.from_numbers(sent.values) returns _
   }
 
-  numbers = match_names(fields_of<R>, named, R.default_number, is_forbidden<R>, broken_rule<R>)
-  @write_of(command, :whole(numbers))
+  var matched = match_names(fields_of<R>, named)
+  matched.fill_in(R.default_number)
+  @write_of(command, :whole(matched.check_record(is_forbidden<R>, broken_rule<R>)))
 }
 
 // Describes a write that gives unchecked numbers to any of the fields, and keeps the rest as the
@@ -168,12 +170,7 @@ pub fn Register.unpack(self, reply: [u8]) -> R fails BadReply {
     else fail :wrong_size(framing.frame_size(@address, fields), reply.size)
 
   var problems = range_problems(fields, values)
-  for index, field in fields {
-    if is_forbidden<R>(index, values[index]) {
-      problems.push(:forbidden(field.name, values[index]))
-    }
-  }
-
+  add_forbidden(edit problems, fields, values, is_forbidden<R>)
   if not problems.is_empty() { fail :bad_values(problems) }
   R.from_numbers(values) catch broken { fail :bad_values([broken]) }
 }
