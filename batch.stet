@@ -222,7 +222,7 @@ spec fn is_settled(outcomes: [Outcome], writes: [Write], index: Int) -> Bool {
     :change(change) => match outcomes[index] {
       :sends(values) => change.is_met_by(values)
         and change.agrees_with_reply(writes[index].address, values)
-        and (change.is_kept_from([], values) or has_source(outcomes, writes, index, change, values))
+        and if change.keeps_any() { has_source(outcomes, writes, index, change, values) }
       :refused(problems) => change.has_offenders_in(problems)
     }
   }
@@ -314,12 +314,15 @@ fn left_for(write: Write, previous: Int?, writes: [Write], outcomes: [Outcome]) 
   proved require if previous is some(at) { 0 <= at < outcomes.size <= writes.size }
 
   index = previous else return :unwritten
-  if writes[index].record_type != write.record_type { return :unknown(:other_record_type(index)) }
-  if writes[index].command != write.command { return :unknown(:other_command(index)) }
-  match outcomes[index] {
-    :sends(values) => :left(index, values)
-    :refused(_) => :unknown(none)
-  }
+  earlier = writes[index]
+  if earlier.record_type != write.record_type { return :mismatched(:other_record_type(index)) }
+  if earlier.command != write.command { return :mismatched(:other_command(index)) }
+  :sends(values) = outcomes[index] else return :refused
+
+  // Only another record type has another number of fields, but a proof can't tell that from its
+  // name. A panic here would stop a user from proving that `build` never panics.
+  if values.size != write.fields().size { return :mismatched(:other_record_type(index)) }
+  :left(index, values)
 }
 
 fn problems_in(writes: [Write], outcomes: [Outcome]) -> List<WriteProblem> {

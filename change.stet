@@ -18,9 +18,17 @@ pub data Change {
   broken_rule: fn([i128]) -> Problem?,
 }
 
-// What a batch has put in a register, before a change to it. If that's unknown, it comes with the
-// reason, unless an earlier write has already been refused for it.
-pub type Earlier = unwritten | left(write: Int, values: [i128]) | unknown(reason: Problem?)
+// What the batch's latest earlier write that may be to a change's register leaves for it to keep.
+pub type Earlier =
+  | unwritten
+  | left(write: Int, values: [i128])
+  // That write has a problem, so the register's contents are unknown.
+  | refused
+  // That write has another record type or another command, as this problem says.
+  | mismatched(Problem)
+
+// What a change's reply comes to.
+type Reply = absent | wrong_size(Problem) | has(List<i128>)
 
 pub fn Change.keeps(self, field: Str) -> Bool {
   claim result == every (name, _) in @named { name != field }
@@ -28,7 +36,11 @@ pub fn Change.keeps(self, field: Str) -> Bool {
   not @named.any(((name, _)) => name == field)
 }
 
-fn Change.keeps_any(self) -> Bool { @fields.any(field => @keeps(field.name)) }
+pub fn Change.keeps_any(self) -> Bool {
+  claim result == any field in @fields { @keeps(field.name) }
+
+  @fields.any(field => @keeps(field.name))
+}
 
 // Whether these values have each of the change's numbers, and pass every test of the record's type.
 pub spec fn Change.is_met_by(self, values: [i128]) -> Bool {
@@ -72,45 +84,55 @@ pub spec fn Change.has_offenders_in(self, problems: [Problem]) -> Bool {
 
 // Works out what the change sends to the register at this address.
 pub fn Change.outcome(self, address: [u8], earlier: Earlier) -> Outcome {
+  require if earlier is :left(_, left) { left.size == @fields.size }
+
   claim if result is :sends(values) { @is_met_by(values) and @agrees_with_reply(address, values) }
-  claim if result is :sends(values) {
+  claim if result is :sends(values) and @keeps_any() {
     match earlier {
-      :unwritten => @reply is not none or @is_kept_from([], values)
+      :unwritten => @reply is not none
       :left(_, left) => @is_kept_from(left, values)
-      :unknown(_) => @is_kept_from([], values)
+      :refused | :mismatched(_) => false
     }
   }
 
   claim if result is :refused(problems) {
-    @has_offenders_in(problems) and (earlier is :unknown(none) or not problems.is_empty())
+    @has_offenders_in(problems) and (earlier is :refused or not problems.is_empty())
   }
 
-  // Only a change that keeps a field needs to know the register's contents.
-  var doubts = List<Problem>()
-  if earlier is :unknown(some(reason)) and @keeps_any() { doubts.push(reason) }
+  reply = @read_reply(address)
 
-  var replied = List<i128>()
-  if @reply is some(reply) {
-    replied = framing.values_in(reply, address, @fields) else {
-      wrong_size = Problem.wrong_reply_size(framing.frame_size(address, @fields), reply.size)
-      return @refused([wrong_size].list() + doubts)
-    }
+  // A change that names every field has no use for an earlier write, or for its reply's numbers.
+  if not @keeps_any() {
+    return if reply is :wrong_size(problem) { @refused([problem]) } else { @completed(none) }
   }
 
-  match earlier {
-    :unwritten => match @completed(replied) {
-      :sends(values) => :sends(values)
-      :refused(problems) => :refused(problems.map(problem => @blame_reply(problem)))
+  match (earlier, reply) {
+    // A reply of the wrong length is always a problem, and so is another record type or command.
+    (:mismatched(mismatch), :wrong_size(problem)) => @refused([problem, mismatch])
+    (_, :wrong_size(problem)) => @refused([problem])
+    (:mismatched(mismatch), _) => @refused([mismatch])
+
+    // The earlier write's problem isn't reported again for each change that follows it.
+    (:refused, _) => @refused([])
+
+    // Kept numbers come from the earlier write, and a reply has to agree with them.
+    (:left(_, left), :absent) => @completed(left)
+    (:left(write, left), :has(replied)) => {
+      differences = @disagreements(replied, write, left)
+      if differences.is_empty() { @completed(left) } else { @refused(differences) }
     }
-    :left(write, values) if replied.size == @fields.size == values.size => {
-      differences = @disagreements(replied, write, values)
-      if differences.is_empty() { @completed(values) } else { @refused(differences) }
-    }
-    :left(_, values) => @completed(values)
-    // If an earlier write's problem made it unknown, that isn't reported again for each change.
-    :unknown(_) if @keeps_any() => @refused(doubts)
-    :unknown(_) => @completed([])
+
+    // With no such write they come from the reply, and with neither, each has no value.
+    (:unwritten, :has(replied)) => @blame_reply(@completed(replied))
+    (:unwritten, :absent) => @completed(none)
   }
+}
+
+fn Change.read_reply(self, address: [u8]) -> Reply {
+  bytes = @reply else return :absent
+  values = framing.values_in(bytes, address, @fields)
+    else return :wrong_size(:wrong_reply_size(framing.frame_size(address, @fields), bytes.size))
+  :has(values)
 }
 
 // Names each kept field whose number in the reply isn't the one that this write left.
@@ -131,19 +153,24 @@ fn Change.disagreements(self, replied: [i128], write: Int, left: [i128]) -> List
   problems
 }
 
-// Checks the change as if it had also named each kept field, with its number in the source. With an
-// empty source, those fields have no value.
-fn Change.completed(self, source: [i128]) -> Outcome {
-  claim if result is :sends(values) { @is_met_by(values) and @is_kept_from(source, values) }
+// Checks the change as if it had also named each kept field, with its number in the source. With no
+// source, those fields have no value, since a default could alter one.
+fn Change.completed(self, source: [i128]?) -> Outcome {
+  require if source is some(kept) { kept.size == @fields.size }
+
+  claim if result is :sends(values) {
+    @is_met_by(values)
+      and if source is some(kept) { @is_kept_from(kept, values) } else { not @keeps_any() }
+  }
+
   claim if result is :refused(problems) { @has_offenders_in(problems) and not problems.is_empty() }
 
-  // A default could alter a field that the change doesn't name, so none is used.
   var matched = match_names(@fields, @own_numbers())
   prove every i, field in @fields {
     if @keeps(field.name) { matched.by_field[i].numbers().is_empty() }
   }
 
-  if source.size == @fields.size { matched.fill_in(i => source.get(i)) }
+  if source is some(kept) { matched.fill_in(i => kept.get(i)) }
   prove every i, field in @fields {
     every (name, value) in @named {
       name != field.name or matched.by_field[i].numbers().has(value)
@@ -181,12 +208,13 @@ fn Change.own_numbers(self) -> List<(Str, i128)> {
   named
 }
 
-// If the problem is with a kept number, says that this came from the reply.
-fn Change.blame_reply(self, problem: Problem) -> Problem {
-  match problem {
+// Has each problem with a kept number say that this came from the reply.
+fn Change.blame_reply(self, take outcome: Outcome) -> Outcome {
+  :refused(problems) = outcome else return outcome
+  :refused(problems.map(problem => match problem {
     :out_of_range(field, value, low, high) if @keeps(field) =>
       :reply_out_of_range(field, value, low, high)
     :forbidden(field, value) if @keeps(field) => :reply_forbidden(field, value)
     else => problem
-  }
+  }))
 }
