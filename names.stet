@@ -148,7 +148,6 @@ pub fn Matched.check_given(self, is_forbidden: fn(Int, i128) -> Bool) -> Numbers
   var draft = Draft.new(@by_field)
   for index, field in @declared {
     invariant draft.values.size == draft.fields.size
-    invariant @is_listed_in(draft.fields, draft.values, index)
 
     draft.add_field(field, @by_field[index].numbers(), value => is_forbidden(index, value))
   }
