@@ -24,7 +24,7 @@ pub fn Given.numbers(self) -> [i128] {
   }
 }
 
-// This is inline because the call would slow a write to a small register.
+// This and two of Draft's steps are inline, since the calls would slow a write to a small register.
 pub inline fn match_names(declared: [Field], named: [(Str, i128)]) -> Matched {
   claim result.declared == declared
   claim every i, field in declared { are_given(result.by_field[i].numbers(), named, field.name) }
@@ -159,7 +159,7 @@ pub fn Matched.check_given(self, is_forbidden: fn(Int, i128) -> Bool) -> Numbers
 type Draft { fields: List<Field> = [], values: List<i128> = [], flaws: List<Problem> = [] }
 
 // Makes room for each field that has a number, which is quicker than growing the lists.
-fn Draft.new(by_field: [Given]) -> Draft {
+inline fn Draft.new(by_field: [Given]) -> Draft {
   claim result.fields.is_empty() and result.values.is_empty() and result.flaws.is_empty()
 
   count = by_field.count(given => given is not :nothing)
@@ -199,7 +199,7 @@ fn Draft.add_field(edit self, field: Field, given: [i128], is_forbidden: fn(i128
 }
 
 // The names that match no field are the last flaws.
-fn Draft.finish(take self, unknown: [Str]) -> Numbers {
+inline fn Draft.finish(take self, unknown: [Str]) -> Numbers {
   require @values.size == @fields.size
 
   claim result.fields == old @fields and result.values == old @values
